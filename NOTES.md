@@ -1,0 +1,17 @@
+# Notes
+
+## Open questions about the spec
+- **What is a node, and whose is the budget?** Here a node is one stored run length, and the budget
+  belongs to a pool of numbers. It covers what the pool holds and what an operation needs while it
+  works, so an operation can fail even though its result alone would have fitted.
+- **Are the integers signed?** They are, so subtraction always has an answer.
+- **How short is short enough for decimal?** Up to 128 bits, unless the caller says otherwise.
+
+## Rules that must always hold
+1. Equal numbers are stored in the same way, and are `==`, however I computed them.
+2. Every sum, difference, shift, product and comparison is the one that binary arithmetic gives.
+3. My pool never holds more nodes than its budget.
+4. An operation that fails costs me nothing: my numbers keep their values, and no room is lost.
+5. What's printed is exactly the number, and is never cut short.
+6. A number with few runs is cheap, however long it is, and no tower is too tall for the stack.
+7. A number that I kept never changes, and one that I let go is never read as another.

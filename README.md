@@ -1,0 +1,3 @@
+# giant
+
+Exact integers that are stored as runs of equal bits, whose lengths are such integers too.
