@@ -1,0 +1,143 @@
+// Keeps the runs of each number that's too large for a word, once, and within a budget of nodes.
+//
+// A node is one run length. To make a number, push its runs from the lowest up, and call `finish`.
+// Drafts form a stack, so a run's length can itself be made while its number is unfinished.
+
+import ./natural { Natural, in_slot, low_ones, max_word, word }
+
+// An operation needed more nodes than its pool had left, out of `max_nodes`.
+pub data OverBudget { max_nodes: Size }
+
+OverBudget is Shown {
+  fn text(self) -> Text {
+    "the operation would exceed the node budget (max_nodes: {@max_nodes})"
+  }
+}
+
+const no_slot = -1
+
+// A stored number. Its runs are `start..end` of the store's. They alternate between zeros and ones,
+// none is empty, and the last is of ones.
+pub data Entry {
+  start: Size,
+  end: Size,
+  width: Natural,  // The sum of the runs. With this at hand, comparing needs no arithmetic.
+  hash: u64,       // This depends only on the value, and not on any slot.
+  next_in_bucket: Int = no_slot,
+}
+
+pub type Store {
+  pub readonly max_nodes: Size,
+  pub readonly runs: List<Natural> = [],
+  pub readonly drafts: List<Natural> = [],
+  entries: List<Entry> = [],
+
+  // The slots in use, in the order of their runs. A number comes after all that it refers to.
+  by_age: List<Size> = [],
+
+  // The first slot of each hash chain. The size is a power of two.
+  buckets: List<Int> = [no_slot],
+}
+  claim @runs.size + @drafts.size <= @max_nodes
+
+pub fn Store.new(max_nodes: Size) -> Store { Store { max_nodes } }
+
+pub fn Store.entry(self, n: Natural) -> read Entry { @entries[n.slot()] }
+
+// Returns the run lengths of a number that isn't a word, lowest first.
+pub fn Store.runs_of(self, n: Natural) -> [Natural] {
+  entry = @entry(n)
+  @runs[entry.start..entry.end]
+}
+
+// Returns how many binary digits a number has.
+pub fn Store.width(self, n: Natural) -> Natural {
+  if n.is_word() { word(u64(n.bits.bit_width())) } else { @entry(n).width }
+}
+
+pub fn Store.hash(self, n: Natural) -> u64 {
+  if n.is_word() { n.bits } else { @entry(n).hash }
+}
+
+pub fn Store.room(self) -> Int { @max_nodes - @runs.size - @drafts.size }
+
+// Adds a run to the newest draft.
+pub inline fn Store.push(edit self, length: Natural) {
+  claim fails == ((old self).room() == 0)
+
+  if @room() < 1 { fail OverBudget { max_nodes: @max_nodes } }
+  @drafts.push(length)
+}
+
+// Pops the runs in `drafts[from..]`, and returns the one form of the number that they spell. The
+// last is of ones, and `width` is their sum.
+pub fn Store.finish(edit self, from: Size, width: Natural) -> Natural {
+  n = as_word(@drafts[from..], width) else return @intern(from, width)
+  @drafts.truncate(from)
+  n
+}
+
+fn as_word(lengths: [Natural], width: Natural) -> Natural? {
+  if not width.is_word() or width.bits > 64 { return none }
+
+  // Each run flips all the bits up to its top, so the last run is flipped once, and so on down.
+  var value: u64 = 0, top = 0
+  for length in lengths {
+    top += Int(length.bits)
+    value ^= low_ones(top)
+  }
+
+  if value <= max_word { word(value) } else { none }
+}
+
+fn Store.intern(edit self, from: Size, width: Natural) -> Natural {
+  hash = @hash_runs(@drafts[from..])
+  if @find(@drafts[from..], hash) is some(known) {
+    @drafts.truncate(from)
+    return known
+  }
+
+  if @by_age.size == @buckets.size { @grow_buckets() }
+  start = @runs.size
+  @runs.extend(@drafts[from..])
+  @drafts.truncate(from)
+
+  slot = @entries.size
+  @entries.push(Entry { start, end: @runs.size, width, hash })
+  @by_age.push(slot)
+  @link(slot)
+  in_slot(slot)
+}
+
+fn Store.hash_runs(self, lengths: [Natural]) -> u64 {
+  var hash: u64 = 0x243f_6a88_85a3_08d3
+  for length in lengths {
+    hash = (hash ^ @hash(length)) *% 0x9e37_79b9_7f4a_7c15
+    hash ^= hash >> 32
+  }
+
+  hash
+}
+
+fn Store.bucket(self, hash: u64) -> Int { Int(hash & u64(@buckets.size - 1)) }
+
+fn Store.find(self, lengths: [Natural], hash: u64) -> Natural? {
+  var slot = @buckets[@bucket(hash)]
+  while slot != no_slot {
+    entry = @entries[slot]
+    if entry.hash == hash and @runs[entry.start..entry.end] == lengths { return in_slot(slot) }
+    slot = entry.next_in_bucket
+  }
+
+  none
+}
+
+fn Store.link(edit self, slot: Size) {
+  bucket = @bucket(@entries[slot].hash)
+  @entries[slot].next_in_bucket = replace(edit @buckets[bucket], slot)
+}
+
+fn Store.grow_buckets(edit self) {
+  @buckets = List.filled(@buckets.size * 2, no_slot)
+  for age in 0..@by_age.size { @link(@by_age[age]) }
+}
