@@ -24,6 +24,7 @@ pub data Entry {
   width: Natural,  // The sum of the runs. With this at hand, comparing needs no arithmetic.
   hash: u64,       // This depends only on the value, and not on any slot.
   next_in_bucket: Int = no_slot,
+  is_marked: Bool = false,  // This is only set during `keep_only`.
 }
 
 pub type Store {
@@ -31,6 +32,7 @@ pub type Store {
   pub readonly runs: List<Natural> = [],
   pub readonly drafts: List<Natural> = [],
   entries: List<Entry> = [],
+  vacant: List<Size> = [],  // The entries in these slots have no runs.
 
   // The slots in use, in the order of their runs. A number comes after all that it refers to.
   by_age: List<Size> = [],
@@ -57,6 +59,13 @@ pub fn Store.width(self, n: Natural) -> Natural {
 
 pub fn Store.hash(self, n: Natural) -> u64 {
   if n.is_word() { n.bits } else { @entry(n).hash }
+}
+
+// Says whether `n` is here, and still has the value that `hash` was taken from.
+pub fn Store.has(self, n: Natural, hash: u64) -> Bool {
+  if n.is_word() { return true }
+  entry = @entries.get(n.slot()) else return false
+  entry.start < entry.end and entry.hash == hash
 }
 
 pub fn Store.room(self) -> Int { @max_nodes - @runs.size - @drafts.size }
@@ -102,8 +111,9 @@ fn Store.intern(edit self, from: Size, width: Natural) -> Natural {
   @runs.extend(@drafts[from..])
   @drafts.truncate(from)
 
-  slot = @entries.size
-  @entries.push(Entry { start, end: @runs.size, width, hash })
+  entry = Entry { start, end: @runs.size, width, hash }
+  slot = @vacant.pop() else @entries.size
+  if slot == @entries.size { @entries.push(entry) } else { @entries[slot] = entry }
   @by_age.push(slot)
   @link(slot)
   in_slot(slot)
@@ -137,7 +147,81 @@ fn Store.link(edit self, slot: Size) {
   @entries[slot].next_in_bucket = replace(edit @buckets[bucket], slot)
 }
 
+fn Store.unlink(edit self, slot: Size) {
+  bucket = @bucket(@entries[slot].hash)
+  next = @entries[slot].next_in_bucket
+  var previous = @buckets[bucket]
+  if previous == slot {
+    @buckets[bucket] = next
+    return
+  }
+
+  while @entries[previous].next_in_bucket != slot { previous = @entries[previous].next_in_bucket }
+  @entries[previous].next_in_bucket = next
+}
+
 fn Store.grow_buckets(edit self) {
   @buckets = List.filled(@buckets.size * 2, no_slot)
   for age in 0..@by_age.size { @link(@by_age[age]) }
+}
+
+// Runs `make`, and frees all that it made except what its result needs. If it fails, the store is
+// left with just what it had before.
+pub fn Store.scoped(edit self, make: fn(edit Store) -> Natural fails OverBudget) -> Natural {
+  age = @by_age.size
+  draft_count = @drafts.size
+  made = make(edit self) catch failure {
+    @drafts.truncate(draft_count)
+    @keep_only([], from_age: age)
+    fail failure
+  }
+
+  @keep_only([made], from_age: age)
+  made
+}
+
+// Frees the numbers that `roots` don't need, apart from the oldest `from_age`. The others stay in
+// their slots, and their runs are moved down to close the gaps.
+pub fn Store.keep_only(edit self, roots: [Natural], from_age: Size = 0) {
+  oldest = @by_age.get(from_age) else return
+  var end = @entries[oldest].start, kept = from_age
+  @mark_reachable(roots, from_age)
+  for age in from_age..@by_age.size {
+    slot = @by_age[age]
+    entry = @entries[slot]
+    if entry.is_marked {
+      count = entry.end - entry.start
+      @runs.copy_items(entry.start, end, count)
+      @entries[slot] = Entry { ..entry, start: end, end: end + count, is_marked: false }
+      @by_age[kept] = slot
+      end += count
+      kept += 1
+    } else {
+      @unlink(slot)
+      @entries[slot].end = entry.start
+      @vacant.push(slot)
+    }
+  }
+
+  @runs.truncate(end)
+  @by_age.truncate(kept)
+}
+
+// Numbers only refer to older ones, so one pass from the newest finds them all, with no recursion.
+fn Store.mark_reachable(edit self, roots: [Natural], from_age: Size) {
+  first_run = @entries[@by_age[from_age]].start
+  for root in roots { @mark(root, first_run) }
+  for age in reverse from_age..@by_age.size {
+    entry = @entries[@by_age[age]]
+
+    // If the width is a word, then so is every run.
+    if not entry.is_marked or entry.width.is_word() { continue }
+    @mark(entry.width, first_run)
+    for at in entry.start..entry.end { @mark(@runs[at], first_run) }
+  }
+}
+
+// An entry from before `first_run` won't be swept, so nothing would clear a mark on it.
+fn Store.mark(edit self, n: Natural, first_run: Size) {
+  if not n.is_word() and @entry(n).start >= first_run { @entries[n.slot()].is_marked = true }
 }

@@ -50,3 +50,63 @@ test "the budget can be filled, but not exceeded" {
   _ = store.spell([1, 100, 1])
   expect store.push(word(1)) fails OverBudget { max_nodes: 3 }
 }
+
+test "a scope keeps its result, with its lengths and width, and nothing else" {
+  var store = Store.new(20)
+  older = store.spell([99])
+  n = store.scoped((edit inner) => {
+    _ = inner.spell([80, 1])
+    length = inner.spell([70])
+    _ = inner.spell([90, 1])
+    width = inner.spell([70, 1])
+    inner.push(word(1))
+    inner.push(length)
+    inner.finish(0, width)
+  })
+
+  expect store.runs.size == 6 and store.runs_of(older) == [word(99)]
+  expect store.runs_of(store.runs_of(n)[1]) == [word(70)]
+  expect store.runs_of(store.width(n)) == [word(70), word(1)]
+}
+
+test "a scope that fails gives back its numbers and its drafts" {
+  var store = Store.new(5)
+  older = store.spell([99])
+  expect store.scoped((edit inner) => {
+    _ = inner.spell([80, 1])
+    inner.spell([1, 90, 1])
+  }) fails OverBudget { .. }
+
+  expect store.room() == 4 and store.spell([99]) == older
+}
+
+test "a freed number is told apart from the one that takes its slot" {
+  var store = Store.new(5)
+  freed = store.spell([99])
+  hash = store.hash(freed)
+  store.keep_only([])
+  expect not store.has(freed, hash)
+  expect store.spell([98]).slot() == freed.slot()
+  expect not store.has(freed, hash)
+}
+
+type Step = make(u8) | let_go(u8) | collect
+
+test "kept numbers are found again, whatever is freed around them" (steps: List<Step>) {
+  var store = Store.new(1000), held = Map<u8, Natural>()
+  for step in steps {
+    match step {
+      :make(key) => held[key] = store.spell([u64(key) + 64, 1])
+      :let_go(key) => _ = held.swap_remove(key)
+      :collect => {
+        store.keep_only(held.values())
+        expect store.runs.size == 2 * held.size
+      }
+    }
+
+    for key, n in held {
+      expect store.runs_of(n) == [word(u64(key) + 64), word(1)]
+      expect store.spell([u64(key) + 64, 1]) == n
+    }
+  }
+}
