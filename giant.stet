@@ -1,3 +1,108 @@
 // Exact integers that are stored as runs of equal bits, whose lengths are such integers too.
+//
+// Numbers live in a Pool, which has a budget of nodes. A node is one run length. An operation that
+// needs more nodes than are left fails with OverBudget, and leaves the pool as it was.
 
 pub module
+
+import big
+import ./core/binary
+import ./core/natural { Natural, word, zero }
+import ./core/runs
+import ./core/store { Store }
+
+pub type OverBudget = store.OverBudget
+
+// An integer in a Pool. It's a small value that can be copied freely, or be a Map's key. Two Giants
+// of one pool are `==` exactly when their values are equal.
+pub type Giant {
+  is_negative: Bool,
+  magnitude: Natural,
+  hash: u64,  // This shows whether the magnitude's slot still holds the same value.
+} where not (is_negative and magnitude == zero)
+
+Giant is Equal
+
+// Returns an Int as a Giant. It's a plain word, which takes no nodes and works with any pool.
+pub fn of(value: Int) -> Giant {
+  claim result.to_int() == value
+
+  magnitude = word(u64(i128(value).abs()))
+  Giant { is_negative: value < 0, magnitude, hash: magnitude.bits }
+}
+
+// Returns none if the number doesn't fit in an Int.
+pub fn Giant.to_int(self) -> Int? {
+  if @magnitude.is_word() { Int.of(i128(@magnitude.bits) * @sign()) } else { none }
+}
+
+// Returns -1, 0 or 1.
+pub fn Giant.sign(self) -> Int {
+  if @is_negative { -1 } else { Int(@magnitude != zero) }
+}
+
+pub fn Giant.neg(self) -> Giant { Giant { ..self, is_negative: @sign() > 0 } }
+
+pub fn Giant.abs(self) -> Giant { Giant { ..self, is_negative: false } }
+
+// Holds numbers, each of them once, however many others have it as a run length. Passing it a
+// number that it doesn't have is a caller's mistake, and panics.
+pub type Pool { store: Store }
+
+pub fn Pool.new(max_nodes: Size) -> Pool { Pool { store: Store.new(max_nodes) } }
+
+pub fn Pool.max_nodes(self) -> Size { @store.max_nodes }
+
+// Returns how many nodes are in use.
+pub fn Pool.node_count(self) -> Size {
+  claim result <= @max_nodes()
+
+  @store.runs.size
+}
+
+// Says whether `n` can be used with this pool, rather than being another's or having been freed.
+pub fn Pool.has(self, n: Giant) -> Bool { @store.has(n.magnitude, n.hash) }
+
+// Frees every number that `kept` doesn't need. Until then, a pool holds every result that it has
+// returned. Numbers that fit in an Int needn't be listed.
+pub fn Pool.keep_only(edit self, kept: [Giant]) { @store.keep_only(kept.map(n => @magnitude(n))) }
+
+pub fn Pool.from_big(edit self, value: big.Integer) -> Giant fails OverBudget {
+  @make(value.negative, (edit store) => binary.from_limbs(edit store, value.magnitude.limbs))
+}
+
+// Returns the number in ordinary binary, or none if it has more than `max_bits` bits.
+pub fn Pool.to_big(self, n: Giant, max_bits: Size) -> big.Integer? {
+  magnitude = try binary.to_nat(@store, @magnitude(n), max_bits)
+  big.Integer.from_sign_and_magnitude(n.is_negative, magnitude)
+}
+
+// Returns how many binary digits the number has, without its sign. Zero has none.
+pub fn Pool.bit_length(self, n: Giant) -> Giant { @signed(false, @store.width(@magnitude(n))) }
+
+// Returns the lengths of the runs in the number's magnitude, lowest first. The last is of ones.
+pub fn Pool.run_lengths(self, n: Giant) -> List<Giant> {
+  runs.lengths(@store, @magnitude(n)).map(length => @signed(false, length))
+}
+
+fn Pool.magnitude(self, n: Giant) -> Natural {
+  if not @has(n) {
+    panic("this Giant was freed by keep_only, or is from another pool")
+  }
+
+  n.magnitude
+}
+
+fn Pool.signed(self, is_negative: Bool, magnitude: Natural) -> Giant {
+  Giant { is_negative: is_negative and magnitude != zero, magnitude, hash: @store.hash(magnitude) }
+}
+
+// Every operation that makes a number goes through here, so that none leaves scratch work behind.
+fn Pool.make(
+  edit self,
+  is_negative: Bool,
+  compute: fn(edit Store) -> Natural fails OverBudget,
+) -> Giant {
+  magnitude = @store.scoped(compute)
+  @signed(is_negative, magnitude)
+}
