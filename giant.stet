@@ -8,6 +8,7 @@ pub module
 import big
 import ./core/binary
 import ./core/natural { Natural, word, zero }
+import ./core/order
 import ./core/runs
 import ./core/store { Store }
 
@@ -83,6 +84,12 @@ pub fn Pool.bit_length(self, n: Giant) -> Giant { @signed(false, @store.width(@m
 // Returns the lengths of the runs in the number's magnitude, lowest first. The last is of ones.
 pub fn Pool.run_lengths(self, n: Giant) -> List<Giant> {
   runs.lengths(@store, @magnitude(n)).map(length => @signed(false, length))
+}
+
+// Returns -1, 0 or 1 as `a` is less than, equal to or greater than `b`. It needs no nodes.
+pub fn Pool.compare(self, a: Giant, b: Giant) -> Int {
+  by_magnitude = order.compare(@store, @magnitude(a), @magnitude(b))
+  if a.sign() == b.sign() { by_magnitude * a.sign() } else { (a.sign() - b.sign()).sign() }
 }
 
 fn Pool.magnitude(self, n: Giant) -> Natural {
