@@ -11,6 +11,7 @@ import ./core/natural { Natural, word, zero }
 import ./core/order
 import ./core/runs
 import ./core/store { Store }
+import ./core/sum
 
 pub type OverBudget = store.OverBudget
 
@@ -91,6 +92,20 @@ pub fn Pool.compare(self, a: Giant, b: Giant) -> Int {
   by_magnitude = order.compare(@store, @magnitude(a), @magnitude(b))
   if a.sign() == b.sign() { by_magnitude * a.sign() } else { (a.sign() - b.sign()).sign() }
 }
+
+pub fn Pool.add(edit self, a: Giant, b: Giant) -> Giant fails OverBudget {
+  x = @magnitude(a)
+  y = @magnitude(b)
+  if a.is_negative == b.is_negative {
+    @make(a.is_negative, (edit store) => sum.add(edit store, x, y))
+  } else if order.compare(@store, x, y) >= 0 {
+    @make(a.is_negative, (edit store) => sum.subtract(edit store, x, y))
+  } else {
+    @make(b.is_negative, (edit store) => sum.subtract(edit store, y, x))
+  }
+}
+
+pub fn Pool.sub(edit self, a: Giant, b: Giant) -> Giant fails OverBudget { @add(a, b.neg()) }
 
 fn Pool.magnitude(self, n: Giant) -> Natural {
   if not @has(n) {

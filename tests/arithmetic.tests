@@ -2,7 +2,7 @@
 
 import big
 import giant { Pool }
-import ./samples { Sample, edge_values }
+import ./samples { Sample, edge_values, expect_value }
 
 fn expect_agreement(x: big.Integer, y: big.Integer) {
   var pool = Pool(max_nodes: 1_000_000)
@@ -10,6 +10,8 @@ fn expect_agreement(x: big.Integer, y: big.Integer) {
   b = pool.from_big(y)
   expect (a == b) == (x == y)
   expect pool.compare(a, b) == x.compare(y)
+  expect_value(edit pool, pool.add(a, b), x.add(y))
+  expect_value(edit pool, pool.sub(a, b), x.sub(y))
 }
 
 test "every pair of numbers at the edges of a word" {
