@@ -7,9 +7,10 @@ pub module
 
 import big
 import ./core/binary
-import ./core/natural { Natural, word, zero }
+import ./core/natural { Natural, one, word, zero }
 import ./core/order
 import ./core/runs
+import ./core/shift
 import ./core/store { Store }
 import ./core/sum
 
@@ -106,6 +107,42 @@ pub fn Pool.add(edit self, a: Giant, b: Giant) -> Giant fails OverBudget {
 }
 
 pub fn Pool.sub(edit self, a: Giant, b: Giant) -> Giant fails OverBudget { @add(a, b.neg()) }
+
+// Returns n * 2^count. A negative count shifts right.
+pub fn Pool.shl(edit self, n: Giant, count: Giant) -> Giant fails OverBudget {
+  x = @magnitude(n)
+  bits = @magnitude(count)
+  @make(n.is_negative, (edit store) => {
+    if not count.is_negative { return shift.left(edit store, x, bits) }
+
+    truncated = shift.right(edit store, x, bits)
+    rounds_away = n.is_negative and shift.drops_ones(store, x, bits)
+    if rounds_away { sum.add(edit store, truncated, one) } else { truncated }
+  })
+}
+
+// Returns n / 2^count, rounded down as `>>` does for an Int. A negative count shifts left.
+pub fn Pool.shr(edit self, n: Giant, count: Giant) -> Giant fails OverBudget {
+  @shl(n, count.neg())
+}
+
+pub fn Pool.power_of_two(edit self, exponent: Giant) -> Giant fails OverBudget {
+  require exponent.sign() >= 0
+
+  @shl(of(1), exponent)
+}
+
+// Returns 2^2^...^2^top, with `height` twos. So tower(4) is 65536.
+pub fn Pool.tower(edit self, height: Size, top: Giant = of(1)) -> Giant fails OverBudget {
+  require top.sign() >= 0
+
+  exponent = @magnitude(top)
+  @make(false, (edit store) => {
+    var power = exponent
+    for _ in 0..height { power = shift.left(edit store, one, power) }
+    power
+  })
+}
 
 fn Pool.magnitude(self, n: Giant) -> Natural {
   if not @has(n) {

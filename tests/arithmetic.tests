@@ -28,3 +28,28 @@ test "numbers that share their highest bits" (top: Sample, x: Sample, y: Sample)
   high = top.value().shl(low_bits)
   expect_agreement(high.add(x.value()), high.add(y.value()))
 }
+
+fn expect_shifts(x: big.Integer, count: Size) {
+  var pool = Pool(max_nodes: 1_000_000)
+  n = pool.from_big(x)
+  expect_value(edit pool, pool.shl(n, giant.of(count)), x.shl(count))
+  expect_value(edit pool, pool.shr(n, giant.of(count)), x.shr(count))
+  expect_value(edit pool, pool.shl(n, giant.of(-count)), x.shr(count))
+  expect_value(edit pool, pool.shr(n, giant.of(-count)), x.shl(count))
+}
+
+test "shifts across the edges of a word" {
+  for x in edge_values() {
+    for count in [0, 1, 2, 31, 62, 63, 64, 65, 127, 128, 129] { expect_shifts(x, count) }
+  }
+}
+
+test "any shift" (x: Sample, count: u8) { expect_shifts(x.value(), count) }
+
+test "the towers that binary can hold" {
+  var pool = Pool(max_nodes: 100)
+  for height, value in [1, 2, 4, 16, 65_536] { expect pool.tower(height) == giant.of(value) }
+  expect_value(edit pool, pool.tower(5), big.Integer.from_int(1).shl(65_536))
+  expect_value(edit pool, pool.tower(3, top: giant.of(3)), big.Integer.from_int(1).shl(256))
+  expect pool.power_of_two(giant.of(0)) == giant.of(1)
+}
