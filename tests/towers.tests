@@ -1,0 +1,104 @@
+// Tests numbers that are far too long for binary, against the plain model.
+
+import giant { Giant, Pool }
+import random
+import ./plain { Sum }
+
+// One value, as the package has it and as the model does.
+data Both { real: Giant, model: Sum }
+
+// Reads a number's runs into the model, and expects that it's in the one form for its value.
+fn value_of(pool: Pool, n: Giant) -> Sum {
+  if n.to_int() is some(small) { return plain.of(small) }
+
+  // From the top down, the ends of the runs are added and subtracted in turn. If the lowest run is
+  // of ones, then bit 0 is such an end too.
+  lengths = pool.run_lengths(n)
+  var value = plain.of(lengths.size % 2), width = plain.of(0)
+  for length in lengths {
+    expect length.sign() == 1
+    width = width.add(value_of(pool, length))
+    value = plain.of(1).shl(width).sub(value)
+  }
+
+  expect value_of(pool, pool.bit_length(n)) == width
+  expect value.compare(plain.of(Int.max_value())) > 0
+  if n.sign() < 0 { value.neg() } else { value }
+}
+
+// Builds a model's value by another route than the one that first gave it.
+fn from_terms(edit pool: Pool, model: Sum) -> Giant {
+  var total = giant.of(0)
+  for term in model.terms {
+    total = pool.add(total, pool.shl(giant.of(term.sign), from_terms(edit pool, term.exponent)))
+  }
+
+  total
+}
+
+type Step = add | sub | shl | shr | power
+
+fn apply(edit pool: Pool, step: Step, a: Both, b: Both) -> Both {
+  (real, model) = match step {
+    :add => (pool.add(a.real, b.real), a.model.add(b.model))
+    :sub => (pool.sub(a.real, b.real), a.model.sub(b.model))
+    :shl => (pool.shl(a.real, b.real.abs()), a.model.shl(b.model.abs()))
+    :shr => (pool.shr(a.real, b.real.abs()), a.model.shr(b.model.abs()))
+    :power => (pool.power_of_two(a.real.abs()), plain.of(1).shl(a.model.abs()))
+  }
+
+  Both { real, model }
+}
+
+fn expect_agreement(edit pool: Pool, both: Both) {
+  expect value_of(pool, both.real) == both.model
+  expect from_terms(edit pool, both.model) == both.real
+}
+
+fn small(value: Int) -> Both { Both { real: giant.of(value), model: plain.of(value) } }
+
+// As lengths, the large ones are at the limits of a word and of a span's offset.
+const seeds = [1, 2, 3, -5, 63, 64, 1 << 61, (1 << 61) + 1, Int.max_value(), Int.min_value()]
+
+test "chains of operations agree with the model, while other numbers are freed" (seed: u32) {
+  var rng = random.new(seed), pool = Pool(max_nodes: 1_000_000), held = List<Both>()
+  for _ in 0..4 { held.push(small(seeds[rng.below(seeds.size)])) }
+  for _ in 0..10 {
+    a = held[rng.below(held.size)]
+    b = held[rng.below(held.size)]
+    made = apply(edit pool, Step.all[rng.below(Step.all.size)], a, b)
+    expect_agreement(edit pool, made)
+    for other in held {
+      expect pool.compare(made.real, other.real) == made.model.compare(other.model)
+    }
+
+    if rng.chance(0.7) { held.push(made) } else { held[rng.below(held.size)] = made }
+    pool.keep_only(held.map(both => both.real))
+  }
+}
+
+test "a giant run is worn down by runs that each fit in its offset" {
+  var pool = Pool(max_nodes: 100_000), stripes = small(1)
+  length = small((1 << 61) + each(-1, 0, 1))
+  for _ in 0..9 {
+    stripes = apply(edit pool, :add, apply(edit pool, :shl, stripes, length), small(1))
+  }
+
+  exponent = apply(edit pool, :add, small(Int.max_value()), small(each(2, Int.max_value())))
+  power = apply(edit pool, :power, exponent, exponent)
+  expect_agreement(edit pool, apply(edit pool, each(Step.add, Step.sub), power, stripes))
+  expect_agreement(edit pool, apply(edit pool, :shr, stripes, exponent))
+}
+
+test "short runs under a giant one take no scratch numbers each" {
+  var pool = Pool(max_nodes: 100_000), stripes = giant.of(1)
+  for doubling in 1..=14 {
+    stripes = pool.add(stripes, pool.shl(stripes, giant.of(1 << doubling)))
+  }
+
+  pool.keep_only([stripes])
+  expect pool.node_count() == 32_767
+
+  total = pool.add(pool.tower(7), stripes)
+  expect pool.shr(total, pool.tower(6)) == giant.of(1)
+}
