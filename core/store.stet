@@ -31,6 +31,7 @@ pub type Store {
   pub readonly max_nodes: Size,
   pub readonly runs: List<Natural> = [],
   pub readonly drafts: List<Natural> = [],
+  lent: Size = 0,  // These nodes stand for scratch space that an operation keeps elsewhere.
   entries: List<Entry> = [],
   vacant: List<Size> = [],  // The entries in these slots have no runs.
 
@@ -40,7 +41,7 @@ pub type Store {
   // The first slot of each hash chain. The size is a power of two.
   buckets: List<Int> = [no_slot],
 }
-  claim @runs.size + @drafts.size <= @max_nodes
+  claim @runs.size + @drafts.size + @lent <= @max_nodes
 
 pub fn Store.new(max_nodes: Size) -> Store { Store { max_nodes } }
 
@@ -68,7 +69,7 @@ pub fn Store.has(self, n: Natural, hash: u64) -> Bool {
   entry.start < entry.end and entry.hash == hash
 }
 
-pub fn Store.room(self) -> Int { @max_nodes - @runs.size - @drafts.size }
+pub fn Store.room(self) -> Int { @max_nodes - @runs.size - @drafts.size - @lent }
 
 // Adds a run to the newest draft.
 pub inline fn Store.push(edit self, length: Natural) {
@@ -76,6 +77,14 @@ pub inline fn Store.push(edit self, length: Natural) {
 
   if @room() < 1 { fail OverBudget { max_nodes: @max_nodes } }
   @drafts.push(length)
+}
+
+pub fn Store.drop_drafts(edit self, from: Size) { @drafts.truncate(from) }
+
+// Counts one more node against the budget, until the current scope ends.
+pub fn Store.lend_node(edit self) {
+  if @room() < 1 { fail OverBudget { max_nodes: @max_nodes } }
+  @lent += 1
 }
 
 // Pops the runs in `drafts[from..]`, and returns the one form of the number that they spell. The
@@ -168,16 +177,24 @@ fn Store.grow_buckets(edit self) {
 // Runs `make`, and frees all that it made except what its result needs. If it fails, the store is
 // left with just what it had before.
 pub fn Store.scoped(edit self, make: fn(edit Store) -> Natural fails OverBudget) -> Natural {
-  age = @by_age.size
-  draft_count = @drafts.size
+  before = Checkpoint { age: @by_age.size, draft_count: @drafts.size, lent: @lent }
   made = make(edit self) catch failure {
-    @drafts.truncate(draft_count)
-    @keep_only([], from_age: age)
+    @roll_back(before, kept: [])
     fail failure
   }
 
-  @keep_only([made], from_age: age)
+  @roll_back(before, kept: [made])
   made
+}
+
+data Checkpoint { age: Size, draft_count: Size, lent: Size }
+
+fn Store.roll_back(edit self, to: Checkpoint, kept: [Natural]) {
+  require to.lent <= @lent
+
+  @lent = to.lent
+  @drafts.truncate(to.draft_count)
+  @keep_only(kept, from_age: to.age)
 }
 
 // Frees the numbers that `roots` don't need, apart from the oldest `from_age`. The others stay in

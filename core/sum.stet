@@ -38,16 +38,57 @@ inline fn solve(edit store: Store, problem: Problem) -> Natural {
 
   store.scoped((edit inner) => {
     var adder = Adder {}
-    adder.answer(edit inner, problem)
+    adder.solve(edit inner, problem)
   })
 }
 
 // The state of one sum or difference, including the arithmetic on its lengths.
-type Adder {}
+type Adder {
+  // Each level of a tower asks the same few questions of the level below, several times over, so
+  // without this the work would be exponential in the height. An entry is charged as one node.
+  answers: Map<Problem, Natural> = Map(),
+
+  depth: Size = 0,
+}
+
+// A tower can be taller than the stack is deep. So a problem at this depth is postponed: the calls
+// above it are abandoned, it's solved by itself, and they're run again and find its answer.
+const max_nesting = 64
+
+data Postponed { problem: Problem }
+
+fn Adder.solve(edit self, edit store: Store, goal: Problem) -> Natural {
+  draft_count = store.drafts.size
+  var current = goal, waiting = List<Problem>()
+  loop {
+    @depth = 0
+    found = @carry_across(edit store, current) catch Postponed(deeper) {
+      store.drop_drafts(draft_count)
+      waiting.push(replace(edit current, deeper.problem))
+      continue
+    }
+
+    next = waiting.pop() else return found
+    @remember(edit store, current, found)
+    current = copy next
+  }
+}
 
 fn Adder.answer(edit self, edit store: Store, problem: Problem) -> Natural {
   if problem.quick_answer() is some(answer) { return answer }
-  @carry_across(edit store, problem)
+  if @answers.get(problem) is some(answer) { return answer }
+  if @depth == max_nesting { fail Postponed { problem } }
+
+  @depth += 1
+  found = @carry_across(edit store, problem)
+  @depth -= 1
+  @remember(edit store, problem, found)
+  found
+}
+
+fn Adder.remember(edit self, edit store: Store, problem: Problem, answer: Natural) {
+  store.lend_node()
+  @answers[problem] = answer
 }
 
 // An operand, with what's left of its current run. Past its last run, that's `no_span` of zeros.

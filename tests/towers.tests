@@ -102,3 +102,34 @@ test "short runs under a giant one take no scratch numbers each" {
   total = pool.add(pool.tower(7), stripes)
   expect pool.shr(total, pool.tower(6)) == giant.of(1)
 }
+
+// Each level is 3 * 2^below - 5, so there's something to carry at all of them.
+fn ragged_tower(edit pool: Pool, height: Size, top: Int) -> Giant {
+  var n = giant.of(top)
+  for _ in 0..height { n = pool.sub(pool.shl(giant.of(3), n), giant.of(5)) }
+  n
+}
+
+test "sums of tall towers take nodes in proportion to their height" {
+  height = each(5, 63, 64, 65, 70, 300)
+  var pool = Pool(max_nodes: 500 * height)
+  a = ragged_tower(edit pool, height, top: 3)
+  b = ragged_tower(edit pool, height, top: 4)
+  c = pool.tower(height, top: giant.of(5))
+  expect pool.compare(a, b) == -1
+  expect pool.add(pool.sub(a, b), b) == a
+  expect pool.add(pool.add(a, b), c) == pool.add(a, pool.add(b, c))
+  expect pool.sub(pool.sub(a, b), c) == pool.sub(a, pool.add(c, b))
+  expect pool.add(a, a) == pool.shl(a, giant.of(1))
+  expect pool.shr(pool.shl(a, b), b) == a
+}
+
+// Written out as a tree, this number would have more than 2^60 nodes.
+test "a number whose lengths share their parts is cheap" {
+  var pool = Pool(max_nodes: 100_000), older = giant.of(1), newer = giant.of(2)
+  for _ in 0..100 {
+    (older, newer) = (newer, pool.add(pool.power_of_two(newer), pool.power_of_two(older)))
+  }
+
+  expect pool.add(pool.sub(newer, older), older) == newer
+}
