@@ -9,6 +9,7 @@ import big
 import ./core/binary
 import ./core/natural { Natural, one, word, zero }
 import ./core/order
+import ./core/product
 import ./core/runs
 import ./core/shift
 import ./core/store { Store }
@@ -107,6 +108,13 @@ pub fn Pool.add(edit self, a: Giant, b: Giant) -> Giant fails OverBudget {
 }
 
 pub fn Pool.sub(edit self, a: Giant, b: Giant) -> Giant fails OverBudget { @add(a, b.neg()) }
+
+// The work grows with the product of the two numbers' counts of runs.
+pub fn Pool.mul(edit self, a: Giant, b: Giant) -> Giant fails OverBudget {
+  x = @magnitude(a)
+  y = @magnitude(b)
+  @make(a.is_negative != b.is_negative, (edit store) => product.multiply(edit store, x, y))
+}
 
 // Returns n * 2^count. A negative count shifts right.
 pub fn Pool.shl(edit self, n: Giant, count: Giant) -> Giant fails OverBudget {

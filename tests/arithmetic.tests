@@ -12,6 +12,7 @@ fn expect_agreement(x: big.Integer, y: big.Integer) {
   expect pool.compare(a, b) == x.compare(y)
   expect_value(edit pool, pool.add(a, b), x.add(y))
   expect_value(edit pool, pool.sub(a, b), x.sub(y))
+  expect_value(edit pool, pool.mul(a, b), x.mul(y))
 }
 
 test "every pair of numbers at the edges of a word" {
@@ -27,6 +28,10 @@ test "numbers that share their highest bits" (top: Sample, x: Sample, y: Sample)
   low_bits = max(x.value().magnitude.bit_length(), y.value().magnitude.bit_length())
   high = top.value().shl(low_bits)
   expect_agreement(high.add(x.value()), high.add(y.value()))
+}
+
+test "numbers with a long run in the middle" (high: i16, low: i16, y: Sample) {
+  expect_agreement(big.Integer.from_int(high).shl(20_000).add_int(low), y.value())
 }
 
 fn expect_shifts(x: big.Integer, count: Size) {

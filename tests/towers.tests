@@ -36,12 +36,13 @@ fn from_terms(edit pool: Pool, model: Sum) -> Giant {
   total
 }
 
-type Step = add | sub | shl | shr | power
+type Step = add | sub | mul | shl | shr | power
 
 fn apply(edit pool: Pool, step: Step, a: Both, b: Both) -> Both {
   (real, model) = match step {
     :add => (pool.add(a.real, b.real), a.model.add(b.model))
     :sub => (pool.sub(a.real, b.real), a.model.sub(b.model))
+    :mul => (pool.mul(a.real, b.real), a.model.mul(b.model))
     :shl => (pool.shl(a.real, b.real.abs()), a.model.shl(b.model.abs()))
     :shr => (pool.shr(a.real, b.real.abs()), a.model.shr(b.model.abs()))
     :power => (pool.power_of_two(a.real.abs()), plain.of(1).shl(a.model.abs()))
@@ -110,7 +111,7 @@ fn ragged_tower(edit pool: Pool, height: Size, top: Int) -> Giant {
   n
 }
 
-test "sums of tall towers take nodes in proportion to their height" {
+test "sums and products of tall towers take nodes in proportion to their height" {
   height = each(5, 63, 64, 65, 70, 300)
   var pool = Pool(max_nodes: 500 * height)
   a = ragged_tower(edit pool, height, top: 3)
@@ -122,6 +123,7 @@ test "sums of tall towers take nodes in proportion to their height" {
   expect pool.sub(pool.sub(a, b), c) == pool.sub(a, pool.add(c, b))
   expect pool.add(a, a) == pool.shl(a, giant.of(1))
   expect pool.shr(pool.shl(a, b), b) == a
+  expect pool.mul(pool.add(a, b), pool.sub(a, b)) == pool.sub(pool.mul(a, a), pool.mul(b, b))
 }
 
 // Written out as a tree, this number would have more than 2^60 nodes.
