@@ -9,6 +9,7 @@ import big
 import ./core/binary
 import ./core/natural { Natural, one, word, zero }
 import ./core/order
+import ./core/printing
 import ./core/product
 import ./core/runs
 import ./core/shift
@@ -16,6 +17,7 @@ import ./core/store { Store }
 import ./core/sum
 
 pub type OverBudget = store.OverBudget
+pub type TooLong = printing.TooLong
 
 // An integer in a Pool. It's a small value that can be copied freely, or be a Map's key. Two Giants
 // of one pool are `==` exactly when their values are equal.
@@ -150,6 +152,17 @@ pub fn Pool.tower(edit self, height: Size, top: Giant = of(1)) -> Giant fails Ov
     for _ in 0..height { power = shift.left(edit store, one, power) }
     power
   })
+}
+
+// Returns the number in decimal if it's a plain word or has at most `decimal_bits` bits, and
+// otherwise as an expression such as "3*2^(2^70 + 1) - 2", in which ^ groups from the right.
+//
+// It takes none of the pool's nodes. But a part that's stored once is written out wherever it's
+// used, so a few hundred nodes can spell more text than memory holds. `max_size` guards against
+// that.
+pub fn Pool.text(self, n: Giant, decimal_bits: Size = 128, max_size: Size = 1 << 24) -> Text
+    fails TooLong {
+  printing.text(@store, n.is_negative, @magnitude(n), decimal_bits, max_size)
 }
 
 fn Pool.magnitude(self, n: Giant) -> Natural {

@@ -128,6 +128,39 @@ fn Store.intern(edit self, from: Size, width: Natural) -> Natural {
   in_slot(slot)
 }
 
+// Returns this store's number with the value that `n` has in `source`.
+pub fn Store.copy_from(edit self, source: Store, n: Natural) -> Natural {
+  var copies = Map<Natural, Natural>()
+  for part in source.stored_parts(n) {
+    from = @drafts.size
+    for length in source.runs_of(part) { @push(copy_of(length, copies)) }
+    copies[part] = @finish(from, copy_of(source.width(part), copies))
+  }
+
+  copy_of(n, copies)
+}
+
+fn copy_of(n: Natural, copies: Map<Natural, Natural>) -> Natural {
+  if n.is_word() {
+    n
+  } else {
+    copies.get(n) else panic("a number's parts are older than it")
+  }
+}
+
+// Returns the stored numbers that `n` needs, including itself, oldest first.
+fn Store.stored_parts(self, n: Natural) -> List<Natural> {
+  var found = Set<Natural>(), pending: List<Natural> = [n]
+  while pending.pop() is some(part) {
+    if part.is_word() or found.has(part) { continue }
+    found.add(part)
+    pending.push(@width(part))
+    pending.append(@runs_of(part).filter(length => not length.is_word()))
+  }
+
+  found.keys().sorted_by(part => @entry(part).start)
+}
+
 fn Store.hash_runs(self, lengths: [Natural]) -> u64 {
   var hash: u64 = 0x243f_6a88_85a3_08d3
   for length in lengths {

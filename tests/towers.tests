@@ -2,6 +2,7 @@
 
 import giant { Giant, Pool }
 import random
+import ./expressions
 import ./plain { Sum }
 
 // One value, as the package has it and as the model does.
@@ -54,6 +55,7 @@ fn apply(edit pool: Pool, step: Step, a: Both, b: Both) -> Both {
 fn expect_agreement(edit pool: Pool, both: Both) {
   expect value_of(pool, both.real) == both.model
   expect from_terms(edit pool, both.model) == both.real
+  expect expressions.evaluate(edit pool, pool.text(both.real)) == both.real
 }
 
 fn small(value: Int) -> Both { Both { real: giant.of(value), model: plain.of(value) } }
@@ -134,4 +136,5 @@ test "a number whose lengths share their parts is cheap" {
   }
 
   expect pool.add(pool.sub(newer, older), older) == newer
+  expect pool.text(newer, max_size: 10_000) fails giant.TooLong { max_size: 10_000 }
 }
