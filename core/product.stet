@@ -13,15 +13,15 @@ import ./sum
 pub fn multiply(edit store: Store, a: Natural, b: Natural) -> Natural {
   if a == zero or b == zero { return zero }
   if a.is_word() and b.is_word() { return by_words(edit store, a.bits, b.bits) }
-  if by_limbs(edit store, a, b) is some(product) { return product }
 
-  a_runs = Runs(store, a)
-  b_runs = Runs(store, b)
-  if a_runs.remaining() < b_runs.remaining() {
-    by_runs(edit store, b, a_runs)
-  } else {
-    by_runs(edit store, a, b_runs)
-  }
+  a_runs = Runs(store, a).remaining()
+  b_runs = Runs(store, b).remaining()
+
+  // A limb takes about as long as a pair of runs does, and as much memory as a node. The product
+  // has as many limbs again.
+  max_limbs = Int(min(i128(a_runs) * b_runs * 2, store.room() / 2))
+  if by_limbs(edit store, a, b, max_limbs) is some(product) { return product }
+  if a_runs < b_runs { by_runs(edit store, b, a) } else { by_runs(edit store, a, b) }
 }
 
 fn by_words(edit store: Store, a: u64, b: u64) -> Natural {
@@ -30,33 +30,24 @@ fn by_words(edit store: Store, a: u64, b: u64) -> Natural {
   if high == 0 and low <= max_word { word(low) } else { binary.from_limbs(edit store, [low, high]) }
 }
 
-// Binary is quicker for numbers whose runs are shorter than this on average.
-const max_dense_run = 256
+// Multiplies in ordinary binary, or returns none if the operands come to more than `max_limbs`.
+fn by_limbs(edit store: Store, a: Natural, b: Natural, max_limbs: Size) -> Natural? {
+  // A width that isn't a word has bits that are too large for a Size.
+  bits = try Size.of(i128(store.width(a).bits) + store.width(b).bits)
+  if bits.ceil_div(64) > max_limbs { return none }
 
-// Returns none if the runs are too long for binary to pay, or there's no room for the limbs.
-fn by_limbs(edit store: Store, a: Natural, b: Natural) -> Natural? {
-  a_bits = try dense_width(store, a)
-  b_bits = try dense_width(store, b)
-
-  // A limb is as large as a node, and the product has as many as both operands.
-  if 2 * (a_bits.ceil_div(64) + b_bits.ceil_div(64)) > store.room() { return none }
-  product = (try binary.to_nat(store, a, a_bits)).mul(try binary.to_nat(store, b, b_bits))
+  product = (try binary.to_nat(store, a, bits)).mul(try binary.to_nat(store, b, bits))
   binary.from_limbs(edit store, product.limbs)
-}
-
-fn dense_width(store: Store, n: Natural) -> Size? {
-  width = try Size.of(store.width(n).bits)
-  if width / max_dense_run < Runs(store, n).remaining() { width } else { none }
 }
 
 // A run of ones, and the run of zeros below it, which only the lowest block can lack.
 data Block { zeros: Natural, ones: Natural }
 
-fn by_runs(edit store: Store, n: Natural, take multiplier: Runs) -> Natural {
-  var blocks = List<Block>()
-  while multiplier.remaining() > 0 {
-    zeros = if multiplier.next_is_ones() { zero } else { multiplier.next(store) }
-    blocks.push(Block { zeros, ones: multiplier.next(store) })
+fn by_runs(edit store: Store, n: Natural, multiplier: Natural) -> Natural {
+  var runs = Runs(store, multiplier), blocks = List<Block>()
+  while runs.remaining() > 0 {
+    zeros = if runs.next_is_ones() { zero } else { runs.next(store) }
+    blocks.push(Block { zeros, ones: runs.next(store) })
   }
 
   times_blocks(edit store, n, blocks)

@@ -31,7 +31,7 @@ test "numbers that share their highest bits" (top: Sample, x: Sample, y: Sample)
 }
 
 test "numbers with a long run in the middle" (high: i16, low: i16, y: Sample) {
-  expect_agreement(big.Integer.from_int(high).shl(20_000).add_int(low), y.value())
+  expect_agreement(big.Integer.from_int(high).shl(200_000).add_int(low), y.value())
 }
 
 fn expect_shifts(x: big.Integer, count: Size) {
