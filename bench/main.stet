@@ -13,7 +13,7 @@ fn main() {
   time_product("100,000 short runs", run_count: 100_000, longest: 3)
   time_product("2,000 runs of up to 1,000 bits", run_count: 2000, longest: 1000)
   time_product("1,000 long runs", run_count: 1000, longest: 1_000_000_000)
-  for height in [10, 1000, 10_000] { time_towers(height) }
+  for height in [10, 1000, 100_000] { time_towers(height) }
 }
 
 fn timed<R: Owned, E>(name: Str, work: fn() -> R fails E) -> R fails E {

@@ -20,7 +20,7 @@ pub fn compare(store: Store, a: Natural, b: Natural) -> Int {
 }
 
 // Given two different stored numbers, returns two smaller numbers that are in the same order.
-fn deciding_pair(store: Store, a: Natural, b: Natural) -> (Natural, Natural) {
+pub fn deciding_pair(store: Store, a: Natural, b: Natural) -> (Natural, Natural) {
   if store.width(a) != store.width(b) { return (store.width(a), store.width(b)) }
 
   // The runs have the same sum, so they differ before either list ends.

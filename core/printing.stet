@@ -4,7 +4,7 @@
 // are gathered into one with a coefficient.
 
 import ./binary
-import ./natural { Natural, one, word, zero }
+import ./natural { Natural, max_word, one, word, zero }
 import ./store { OverBudget, Store }
 import ./sum
 
@@ -114,12 +114,7 @@ fn Terms.next(edit self, edit store: Store) -> Term? {
   end_count = store.runs_of(@number).size.round_up(2)  // There are two for each run of ones.
   if @passed == end_count { return none }
 
-  top = if @passed == 0 {
-    store.width(@number)
-  } else {
-    sum.subtract(edit store, @exponent, @run_above_next_end(store))
-  }
-
+  top = @next_end(edit store)
   var coefficient = i128(@pass_end()), bits: u64 = 0
   while @passed < end_count {
     run = @run_above_next_end(store)
@@ -140,6 +135,28 @@ fn Terms.next(edit self, edit store: Store) -> Term? {
 fn is_gathered(run: Natural, top: Natural, bits: u64) -> Bool {
   is_in_constant = top.is_word() and top.bits - bits < constant_bits
   run.bits <= coefficient_bits - bits and (run.bits < separating_run or is_in_constant)
+}
+
+// Returns the position of the highest end that hasn't been passed.
+fn Terms.next_end(self, edit store: Store) -> Natural {
+  if @passed == 0 { return store.width(@number) }
+
+  // Subtracting a giant run works down through a whole tower, so count from below if that's easy.
+  run = @run_above_next_end(store)
+  runs = store.runs_of(@number)
+  if not run.is_word() and sum_as_word(runs[..runs.size - @passed]) is some(end) { return end }
+  sum.subtract(edit store, @exponent, run)
+}
+
+// This goes downward, so that it stops at the nearest giant run and no run is visited twice.
+fn sum_as_word(lengths: [Natural]) -> Natural? {
+  var total: u64 = 0
+  for length in reverse lengths {
+    if length.bits > max_word - total { return none }
+    total += length.bits
+  }
+
+  word(total)
 }
 
 fn Terms.run_above_next_end(self, store: Store) -> Natural {

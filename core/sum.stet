@@ -5,7 +5,7 @@
 
 import ./column { Operation, column }
 import ./natural { Natural, max_word, one, word, zero }
-import ./order { compare }
+import ./order { compare, deciding_pair }
 import ./runs { Runs }
 import ./store { Store }
 
@@ -47,6 +47,9 @@ type Adder {
   // Each level of a tower asks the same few questions of the level below, several times over, so
   // without this the work would be exponential in the height. An entry is charged as one node.
   answers: Map<Problem, Natural> = Map(),
+
+  // Whether the first of a pair is the lesser. An entry is charged as one node.
+  orders: Map<(Natural, Natural), Bool> = Map(),
 
   depth: Size = 0,
 }
@@ -183,7 +186,30 @@ fn Adder.is_shorter(edit self, edit store: Store, a: Span, b: Span) -> Bool {
 
   a_length = @settle(edit store, a)
   b_length = @settle(edit store, b)
-  compare(store, a_length, b_length) < 0
+  @is_less(edit store, a_length, b_length)
+}
+
+// A comparison remembers one pair in every so many levels that it goes down.
+const levels_per_order = 16
+
+// Comparing two towers afresh at each of their levels would take time quadratic in their height.
+fn Adder.is_less(edit self, edit store: Store, a: Natural, b: Natural) -> Bool {
+  if a == b { return false }
+
+  var pair = (a, b), levels = 0, landmarks = List<(Natural, Natural)>()
+  while not pair.0.is_word() and not pair.1.is_word() and not @orders.has(pair) {
+    levels += 1
+    if levels % levels_per_order == 0 { landmarks.push(pair) }
+    pair = deciding_pair(store, pair.0, pair.1)
+  }
+
+  is_less = @orders.get(pair) else (compare(store, pair.0, pair.1) < 0)
+  for landmark in landmarks {
+    store.lend_node()
+    @orders[landmark] = is_less
+  }
+
+  is_less
 }
 
 fn Adder.combine(edit self, edit store: Store, operation: Operation, a: Span, b: Span) -> Span {
