@@ -79,6 +79,11 @@ pub inline fn Store.push(edit self, length: Natural) {
   @drafts.push(length)
 }
 
+pub fn Store.push_all(edit self, lengths: [Natural]) {
+  if @room() < lengths.size { fail OverBudget { max_nodes: @max_nodes } }
+  @drafts.extend(lengths)
+}
+
 pub fn Store.drop_drafts(edit self, from: Size) { @drafts.truncate(from) }
 
 // Counts one more node against the budget, until the current scope ends.

@@ -4,6 +4,7 @@
 // at most two runs. Cutting and joining runs takes the same arithmetic, on their lengths.
 
 import ./column { Operation, column }
+import ./flat_sum { is_flat }
 import ./natural { Natural, max_word, one, word, zero }
 import ./order { compare, deciding_pair }
 import ./runs { Runs }
@@ -33,8 +34,15 @@ inline fn Problem.quick_answer(self) -> Natural? {
   }
 }
 
+fn Problem.is_flat(self, store: Store) -> Bool { is_flat(store, @a) and is_flat(store, @b) }
+
+fn Problem.flat_answer(self, edit store: Store) -> Natural {
+  flat_sum.carry_across(edit store, @operation, @a, @b)
+}
+
 inline fn solve(edit store: Store, problem: Problem) -> Natural {
   if problem.quick_answer() is some(answer) { return answer }
+  if problem.is_flat(store) { return problem.flat_answer(edit store) }
 
   store.scoped((edit inner) => {
     var adder = Adder {}
@@ -79,6 +87,7 @@ fn Adder.solve(edit self, edit store: Store, goal: Problem) -> Natural {
 
 fn Adder.answer(edit self, edit store: Store, problem: Problem) -> Natural {
   if problem.quick_answer() is some(answer) { return answer }
+  if problem.is_flat(store) { return problem.flat_answer(edit store) }
   if @answers.get(problem) is some(answer) { return answer }
   if @depth == max_nesting { fail Postponed { problem } }
 

@@ -13,6 +13,15 @@ fn expect_agreement(x: big.Integer, y: big.Integer) {
   expect_value(edit pool, pool.add(a, b), x.add(y))
   expect_value(edit pool, pool.sub(a, b), x.sub(y))
   expect_value(edit pool, pool.mul(a, b), x.mul(y))
+
+  // Flat numbers have a loop of their own, so lift them to where the general one does the work.
+  lift = pool.tower(6)
+  high_a = pool.shl(a, lift)
+  high_b = pool.shl(b, lift)
+  expect pool.compare(high_a, high_b) == x.compare(y)
+  expect pool.add(high_a, high_b) == pool.shl(pool.from_big(x.add(y)), lift)
+  expect pool.sub(high_a, high_b) == pool.shl(pool.from_big(x.sub(y)), lift)
+  expect pool.mul(high_a, b) == pool.shl(pool.from_big(x.mul(y)), lift)
 }
 
 test "every pair of numbers at the edges of a word" {

@@ -93,6 +93,16 @@ test "a giant run is worn down by runs that each fit in its offset" {
   expect_agreement(edit pool, apply(edit pool, :shr, stripes, exponent))
 }
 
+test "sums on both sides of the widest flat number" {
+  var pool = Pool(max_nodes: 10_000)
+  width = small((1 << 62) + each(-1, 0, 1))
+  ones = apply(edit pool, :sub, apply(edit pool, :power, width, width), small(1))
+  step = each(Step.add, Step.sub, Step.mul)
+  for other in [ones, small(1), small(6)] {
+    expect_agreement(edit pool, apply(edit pool, step, ones, other))
+  }
+}
+
 test "short runs under a giant one take no scratch numbers each" {
   var pool = Pool(max_nodes: 100_000), stripes = giant.of(1)
   for doubling in 1..=14 {
