@@ -168,12 +168,15 @@ fn Store.stored_parts(self, n: Natural) -> List<Natural> {
 
 fn Store.hash_runs(self, lengths: [Natural]) -> u64 {
   var hash: u64 = 0x243f_6a88_85a3_08d3
-  for length in lengths {
-    hash = (hash ^ @hash(length)) *% 0x9e37_79b9_7f4a_7c15
-    hash ^= hash >> 32
-  }
+  for length in lengths { hash = mix(hash ^ @hash(length)) }
 
-  hash
+  // Without a last round, a length would cancel any runs below it that were the same as its own.
+  mix(~hash)
+}
+
+fn mix(bits: u64) -> u64 {
+  product = bits *% 0x9e37_79b9_7f4a_7c15
+  product ^ (product >> 32)
 }
 
 fn Store.bucket(self, hash: u64) -> Int { Int(hash & u64(@buckets.size - 1)) }

@@ -48,3 +48,17 @@ test "a pool knows the numbers that aren't its own" {
   sim.allow_panics(1)
   expect tasks.isolated(() => pool.bit_length(freed)) fails _
 }
+
+// A length's hash once canceled that of the runs below it, so all of these had the same one.
+test "numbers whose top run spells their lower runs aren't mistaken for each other" {
+  var pool = Pool(max_nodes: 100), other = Pool(max_nodes: 100)
+  _ = ones_above_zeros(edit pool, 100)
+  expect not pool.has(ones_above_zeros(edit other, 200))
+}
+
+// Returns the number whose runs are `zeros` and 2^zeros - 1.
+fn ones_above_zeros(edit pool: Pool, zeros: Int) -> giant.Giant {
+  one = giant.of(1)
+  length = pool.sub(pool.power_of_two(giant.of(zeros)), one)
+  pool.shl(pool.sub(pool.power_of_two(length), one), giant.of(zeros))
+}
