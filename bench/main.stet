@@ -38,6 +38,7 @@ fn time_words() {
 }
 
 // Returns a number with an even `run_count`, whose runs have up to `longest` bits each.
+// allow(may-not-terminate): each call gets about half of the runs.
 fn striped(edit pool: Pool, edit rng: random.Rng, run_count: Size, longest: Size) -> Giant {
   if run_count == 2 {
     ones = pool.sub(pool.power_of_two(giant.of(1 + rng.below(longest))), giant.of(1))

@@ -55,6 +55,7 @@ fn by_runs(edit store: Store, n: Natural, multiplier: Natural) -> Natural {
 
 // Splitting in halves puts each partial product through a logarithmic number of sums, where a
 // running total would be copied once for every block.
+// allow(may-not-terminate): each call gets half of the blocks.
 fn times_blocks(edit store: Store, n: Natural, blocks: [Block]) -> Natural {
   store.scoped((edit inner) => {
     if blocks is [block] {
@@ -77,6 +78,7 @@ fn times_ones(edit store: Store, n: Natural, count: Natural) -> Natural {
   }
 }
 
+// allow(may-not-terminate): each call gets half of the blocks.
 fn total_width(edit store: Store, blocks: [Block]) -> Natural {
   if blocks is [block] { return sum.add(edit store, block.zeros, block.ones) }
 

@@ -85,6 +85,7 @@ fn Adder.solve(edit self, edit store: Store, goal: Problem) -> Natural {
   }
 }
 
+// allow(may-not-terminate): the depth stops at `max_nesting`.
 fn Adder.answer(edit self, edit store: Store, problem: Problem) -> Natural {
   if problem.quick_answer() is some(answer) { return answer }
   if problem.is_flat(store) { return problem.flat_answer(edit store) }
