@@ -24,6 +24,8 @@ pub data Entry {
   width: Natural,  // The sum of the runs. With this at hand, comparing needs no arithmetic.
   hash: u64,       // This depends only on the value, and not on any slot.
   next_in_bucket: Int = no_slot,
+  one_less: Int = no_slot,  // See `set_neighbors`.
+  one_more: Int = no_slot,
   is_marked: Bool = false,  // This is only set during `keep_only`.
 }
 
@@ -67,6 +69,21 @@ pub fn Store.has(self, n: Natural, hash: u64) -> Bool {
   if n.is_word() { return true }
   entry = @entries.get(n.slot()) else return false
   entry.start < entry.end and entry.hash == hash
+}
+
+// Records that `upper` is `lower` + 1, for as long as both are stored. It doesn't keep either
+// alive.
+pub fn Store.set_neighbors(edit self, lower: Natural, upper: Natural) {
+  if lower.is_word() { return }
+  @entries[lower.slot()].one_more = upper.slot()
+  @entries[upper.slot()].one_less = lower.slot()
+}
+
+// Returns n + 1 or n - 1, if that has been recorded.
+pub fn Store.neighbor(self, n: Natural, is_upper: Bool) -> Natural? {
+  if n.is_word() { return none }
+  slot = if is_upper { @entry(n).one_more } else { @entry(n).one_less }
+  if slot == no_slot { none } else { in_slot(slot) }
 }
 
 pub fn Store.room(self) -> Int { @max_nodes - @runs.size - @drafts.size - @lent }
@@ -255,14 +272,21 @@ pub fn Store.keep_only(edit self, roots: [Natural], from_age: Size = 0) {
       end += count
       kept += 1
     } else {
-      @unlink(slot)
-      @entries[slot].end = entry.start
-      @vacant.push(slot)
+      @free(slot)
     }
   }
 
   @runs.truncate(end)
   @by_age.truncate(kept)
+}
+
+fn Store.free(edit self, slot: Size) {
+  entry = @entries[slot]
+  if entry.one_less != no_slot { @entries[entry.one_less].one_more = no_slot }
+  if entry.one_more != no_slot { @entries[entry.one_more].one_less = no_slot }
+  @unlink(slot)
+  @entries[slot].end = entry.start
+  @vacant.push(slot)
 }
 
 // Numbers only refer to older ones, so one pass from the newest finds them all, with no recursion.

@@ -110,3 +110,16 @@ test "kept numbers are found again, whatever is freed around them" (steps: List<
     }
   }
 }
+
+test "neighbors forget each other when either is freed" {
+  var store = Store.new(10)
+  lower = store.spell([99])
+  upper = store.spell([99, 1])
+  store.set_neighbors(lower, upper)
+  expect store.neighbor(lower, is_upper: true) == upper
+  expect store.neighbor(upper, is_upper: false) == lower
+
+  kept = each(lower, upper)
+  store.keep_only([kept])
+  expect store.neighbor(kept, is_upper: each(true, false)) is none
+}

@@ -73,7 +73,7 @@ fn Adder.solve(edit self, edit store: Store, goal: Problem) -> Natural {
   var current = goal, waiting = List<Problem>()
   loop {
     @depth = 0
-    found = @carry_across(edit store, current) catch Postponed(deeper) {
+    found = @work_out(edit store, current) catch Postponed(deeper) {
       store.drop_drafts(draft_count)
       waiting.push(replace(edit current, deeper.problem))
       continue
@@ -93,9 +93,22 @@ fn Adder.answer(edit self, edit store: Store, problem: Problem) -> Natural {
   if @depth == max_nesting { fail Postponed { problem } }
 
   @depth += 1
-  found = @carry_across(edit store, problem)
+  found = @work_out(edit store, problem)
   @depth -= 1
   @remember(edit store, problem, found)
+  found
+}
+
+// Adding or subtracting 1 can ripple through every level of a tower, and each new level needs that
+// done for its width. So these answers outlive the Adder, or building a tower would be quadratic.
+fn Adder.work_out(edit self, edit store: Store, problem: Problem) -> Natural {
+  is_add = problem.operation == :add
+  (n, change) = if problem.a == one { (problem.b, problem.a) } else { (problem.a, problem.b) }
+  if change != one { return @carry_across(edit store, problem) }
+  if store.neighbor(n, is_upper: is_add) is some(known) { return known }
+
+  found = @carry_across(edit store, problem)
+  if is_add { store.set_neighbors(n, found) } else { store.set_neighbors(found, n) }
   found
 }
 
