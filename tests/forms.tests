@@ -62,3 +62,10 @@ fn ones_above_zeros(edit pool: Pool, zeros: Int) -> giant.Giant {
   length = pool.sub(pool.power_of_two(giant.of(zeros)), one)
   pool.shl(pool.sub(pool.power_of_two(length), one), giant.of(zeros))
 }
+
+test "equal numbers are one key in a Set" {
+  var pool = Pool(max_nodes: 100)
+  n = pool.tower(7)
+  doubles = [pool.add(n, n), pool.mul(n, giant.of(2)), pool.shl(n, giant.of(1))]
+  expect Set.of(doubles).size == 1
+}

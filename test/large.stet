@@ -1,0 +1,51 @@
+// Runs the built package on numbers that are too tall or too wide for the ordinary tests.
+
+import giant { Pool }
+
+fn main() {
+  check_tall()
+  check_wide()
+}
+
+// Recursion through this many levels would overflow the stack.
+fn check_tall() {
+  height = 300_000
+  var pool = Pool(max_nodes: 100 * height)
+  a = pool.tower(height, top: giant.of(101))
+  b = pool.tower(height, top: giant.of(100))
+  if pool.compare(a, b) != 1 { panic("tall towers are in the wrong order") }
+  if pool.add(pool.sub(a, b), b) != a { panic("a - b + b isn't a, for tall towers") }
+  if pool.text(a) != "2^".repeat(height) + "101" { panic("a tall tower is misprinted") }
+}
+
+// Each factor of (1 + x)(1 + x^2)(1 + x^4)... doubles the runs, until the budget is spent. The last
+// product that fitted is 1 + x + x^2 + ..., whose runs are known.
+fn check_wide() {
+  var pool = Pool(max_nodes: 2_000_000)
+  one = giant.of(1)
+  x = pool.tower(6)
+  var series = one, power = x
+  loop {
+    pool.keep_only([series, power, x])
+    factor = pool.add(power, one)
+    used = pool.node_count()
+    longer = pool.mul(series, factor) catch _ {
+      if pool.node_count() != used { panic("a failed product kept some nodes") }
+      break
+    }
+
+    series = longer
+    power = pool.mul(power, power)
+  }
+
+  // Scratch numbers take most of the budget, since every other run is giant.
+  lengths = pool.run_lengths(series)
+  if lengths.size < 250_000 { panic("the budget ran out early") }
+
+  gap = pool.sub(pool.tower(5), one)
+  for at, length in lengths {
+    if length != (if at % 2 == 0 { one } else { gap }) { panic("the failure damaged an operand") }
+  }
+
+  if pool.shr(power, pool.sub(pool.bit_length(series), one)) != x { panic("terms are missing") }
+}
