@@ -64,9 +64,16 @@ fn small(value: Int) -> Both { Both { real: giant.of(value), model: plain.of(val
 const seeds = [1, 2, 3, -5, 63, 64, 1 << 61, (1 << 61) + 1, Int.max_value(), Int.min_value()]
 
 test "chains of operations agree with the model, while other numbers are freed" (seed: u32) {
+  run_chain(seed, steps: 10)
+}
+
+// These seeds are fixed, because an unlucky long chain could take the model a very long time.
+test "longer chains agree with the model" { run_chain(each(0..1000), steps: 18) }
+
+fn run_chain(seed: Int, steps: Size) {
   var rng = random.new(seed), pool = Pool(max_nodes: 1_000_000), held = List<Both>()
   for _ in 0..4 { held.push(small(seeds[rng.below(seeds.size)])) }
-  for _ in 0..10 {
+  for _ in 0..steps {
     a = held[rng.below(held.size)]
     b = held[rng.below(held.size)]
     made = apply(edit pool, Step.all[rng.below(Step.all.size)], a, b)
