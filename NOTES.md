@@ -15,3 +15,12 @@
 5. What's printed is exactly the number, and is never cut short.
 6. A number with few runs is cheap, however long it is, and no tower is too tall for the stack.
 7. A number that I kept never changes, and one that I let go is never read as another.
+
+## Other rules
+- A shift by a negative count goes the other way.
+- A negative exponent for `power_of_two`, or a negative `top` for `tower`, panics.
+- `bit_length` and `run_lengths` ignore the sign. Runs are listed from the lowest, and end with ones.
+- Magnitudes up to 2^63 are plain words. They take no nodes, and always print in decimal.
+- Comparing, printing and `to_big` take none of the budget, so they work on a full pool.
+- In an expression, `^` groups from the right. Powers that are fewer than 16 bits apart share a
+  coefficient, as in `3*2^1000`, and those below 2^64 are gathered into a decimal.
