@@ -32,6 +32,9 @@ fn by_words(edit store: Store, a: u64, b: u64) -> Natural {
 
 // Multiplies in ordinary binary, or returns none if the operands come to more than `max_limbs`.
 fn by_limbs(edit store: Store, a: Natural, b: Natural, max_limbs: Size) -> Natural? {
+  // The limbs of the operands and of their product all fit in what's left of the budget.
+  proved require 2 * max_limbs <= store.room()
+
   // A width that isn't a word has bits that are too large for a Size.
   bits = try Size.of(i128(store.width(a).bits) + store.width(b).bits)
   if bits.ceil_div(64) > max_limbs { return none }

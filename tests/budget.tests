@@ -106,3 +106,19 @@ test "a tower that could never fit stops at the budget" {
   expect pool.tower(1 << 56) fails OverBudget { max_nodes: 1000 }
   expect pool.node_count() == 0
 }
+
+// (1 + x + x^2 + ...)(x - 1) is a single run, but it takes thousands of limbs or runs to find that.
+test "a product's limbs have to fit in the room that's left" {
+  power = big.Integer.from_int(1).shl(64 * 1000)
+  factor = big.Integer.from_int(1).shl(64).sub_int(1)
+  var pool = Pool(max_nodes: 10_000)
+  a = pool.from_big(big.Nat { limbs: List.filled(1000, u64(1)) }.to_integer())
+  b = pool.from_big(factor)
+
+  leave_room(edit pool, 2002)
+  var roomier = copy pool
+  expect roomier.mul(a, b) == roomier.from_big(power.sub_int(1))
+
+  _ = pool.from_big(power.sub_int(2))
+  expect pool.mul(a, b) fails OverBudget { .. }
+}

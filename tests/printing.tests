@@ -60,3 +60,19 @@ test "a decimal that can't fit is refused before it's expanded" {
   n = pool.power_of_two(giant.of(1 << 50))
   expect pool.text(n, decimal_bits: 1 << 56) fails TooLong { .. }
 }
+
+test "the limit on a text is 16 MiB unless another is given" {
+  var pool = Pool(max_nodes: 10)
+  n = pool.power_of_two(giant.of(1 << 50))
+  expect pool.text(n, decimal_bits: 1 << 56) fails TooLong { max_size: 16_777_216 }
+}
+
+test "any text is refused only if it's longer than the limit" (sample: Sample, decimal_bits: u16) {
+  var pool = Pool(max_nodes: 1_000_000)
+  low = pool.from_big(sample.value())
+  for n in [low, pool.add(pool.shl(low, low.abs()), low)] {
+    text = pool.text(n, decimal_bits)
+    expect pool.text(n, decimal_bits, max_size: text.size) == text
+    expect pool.text(n, decimal_bits, max_size: text.size - 1) fails TooLong { .. }
+  }
+}
