@@ -13,7 +13,7 @@ import ./core/printing
 import ./core/product
 import ./core/runs
 import ./core/shift
-import ./core/store { Store }
+import ./core/store { Stamp, Store }
 import ./core/sum
 
 pub type OverBudget = store.OverBudget
@@ -24,7 +24,7 @@ pub type TooLong = printing.TooLong
 pub type Giant {
   is_negative: Bool,
   magnitude: Natural,
-  hash: u64,  // This shows whether the magnitude's slot still holds the same value.
+  stamp: Stamp,  // This shows whether the magnitude's slot still holds the same number.
 } where not (is_negative and magnitude == zero)
 
 Giant is Equal
@@ -34,7 +34,7 @@ pub fn of(value: Int) -> Giant {
   claim result.to_int() == value
 
   magnitude = word(u64(i128(value).abs()))
-  Giant { is_negative: value < 0, magnitude, hash: magnitude.bits }
+  Giant { is_negative: value < 0, magnitude, stamp: Stamp { hash: magnitude.bits } }
 }
 
 // Returns none if the number doesn't fit in an Int.
@@ -67,7 +67,7 @@ pub fn Pool.node_count(self) -> Size {
 }
 
 // Says whether `n` can be used with this pool, rather than being another's or having been freed.
-pub fn Pool.has(self, n: Giant) -> Bool { @store.has(n.magnitude, n.hash) }
+pub fn Pool.has(self, n: Giant) -> Bool { @store.has(n.magnitude, n.stamp) }
 
 // Frees every number that `kept` doesn't need. Until then, a pool holds every result that it has
 // returned. Numbers that fit in an Int needn't be listed.
@@ -174,7 +174,11 @@ fn Pool.magnitude(self, n: Giant) -> Natural {
 }
 
 fn Pool.signed(self, is_negative: Bool, magnitude: Natural) -> Giant {
-  Giant { is_negative: is_negative and magnitude != zero, magnitude, hash: @store.hash(magnitude) }
+  Giant {
+    is_negative: is_negative and magnitude != zero,
+    magnitude,
+    stamp: @store.stamp(magnitude),
+  }
 }
 
 // Every operation that makes a number goes through here, so that none leaves scratch work behind.

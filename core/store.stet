@@ -16,13 +16,17 @@ OverBudget is Shown {
 
 const no_slot = -1
 
+// Tells a stored number from the others that have had its slot. A store never gives out a serial
+// twice. The hash depends only on the value, and tells apart the numbers of different stores.
+pub data Stamp { serial: Int = 0, hash: u64 }
+
 // A stored number. Its runs are `start..end` of the store's. They alternate between zeros and ones,
 // none is empty, and the last is of ones.
 pub data Entry {
   start: Size,
   end: Size,
   width: Natural,  // The sum of the runs. With this at hand, comparing needs no arithmetic.
-  hash: u64,       // This depends only on the value, and not on any slot.
+  stamp: Stamp,
   next_in_bucket: Int = no_slot,
   one_less: Int = no_slot,  // See `set_neighbors`.
   one_more: Int = no_slot,
@@ -34,6 +38,7 @@ pub type Store {
   pub readonly runs: List<Natural> = [],
   pub readonly drafts: List<Natural> = [],
   lent: Size = 0,  // These nodes stand for scratch space that an operation keeps elsewhere.
+  last_serial: Int = 0,
   entries: List<Entry> = [],
   vacant: List<Size> = [],  // The entries in these slots have no runs.
 
@@ -60,15 +65,15 @@ pub fn Store.width(self, n: Natural) -> Natural {
   if n.is_word() { word(u64(n.bits.bit_width())) } else { @entry(n).width }
 }
 
-pub fn Store.hash(self, n: Natural) -> u64 {
-  if n.is_word() { n.bits } else { @entry(n).hash }
+pub fn Store.stamp(self, n: Natural) -> Stamp {
+  if n.is_word() { Stamp { hash: n.bits } } else { @entry(n).stamp }
 }
 
-// Says whether `n` is here, and still has the value that `hash` was taken from.
-pub fn Store.has(self, n: Natural, hash: u64) -> Bool {
+// Says whether `n` is here, and is still the number that `stamp` was taken from.
+pub fn Store.has(self, n: Natural, stamp: Stamp) -> Bool {
   if n.is_word() { return true }
   entry = @entries.get(n.slot()) else return false
-  entry.start < entry.end and entry.hash == hash
+  entry.start < entry.end and entry.stamp == stamp
 }
 
 // Records that `upper` is `lower` + 1, for as long as both are stored. It doesn't keep either
@@ -142,7 +147,8 @@ fn Store.intern(edit self, from: Size, width: Natural) -> Natural {
   @runs.extend(@drafts[from..])
   @drafts.truncate(from)
 
-  entry = Entry { start, end: @runs.size, width, hash }
+  @last_serial += 1
+  entry = Entry { start, end: @runs.size, width, stamp: Stamp { serial: @last_serial, hash } }
   slot = @vacant.pop() else @entries.size
   if slot == @entries.size { @entries.push(entry) } else { @entries[slot] = entry }
   @by_age.push(slot)
@@ -185,7 +191,7 @@ fn Store.stored_parts(self, n: Natural) -> List<Natural> {
 
 fn Store.hash_runs(self, lengths: [Natural]) -> u64 {
   var hash: u64 = 0x243f_6a88_85a3_08d3
-  for length in lengths { hash = mix(hash ^ @hash(length)) }
+  for length in lengths { hash = mix(hash ^ @stamp(length).hash) }
 
   // Without a last round, a length would cancel any runs below it that were the same as its own.
   mix(~hash)
@@ -202,7 +208,10 @@ fn Store.find(self, lengths: [Natural], hash: u64) -> Natural? {
   var slot = @buckets[@bucket(hash)]
   while slot != no_slot {
     entry = @entries[slot]
-    if entry.hash == hash and @runs[entry.start..entry.end] == lengths { return in_slot(slot) }
+    if entry.stamp.hash == hash and @runs[entry.start..entry.end] == lengths {
+      return in_slot(slot)
+    }
+
     slot = entry.next_in_bucket
   }
 
@@ -210,12 +219,12 @@ fn Store.find(self, lengths: [Natural], hash: u64) -> Natural? {
 }
 
 fn Store.link(edit self, slot: Size) {
-  bucket = @bucket(@entries[slot].hash)
+  bucket = @bucket(@entries[slot].stamp.hash)
   @entries[slot].next_in_bucket = replace(edit @buckets[bucket], slot)
 }
 
 fn Store.unlink(edit self, slot: Size) {
-  bucket = @bucket(@entries[slot].hash)
+  bucket = @bucket(@entries[slot].stamp.hash)
   next = @entries[slot].next_in_bucket
   var previous = @buckets[bucket]
   if previous == slot {

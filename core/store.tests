@@ -31,8 +31,8 @@ test "a value is stored once, as the table grows" {
 test "a number isn't mistaken for another with the same hash" {
   var store = Store.new(10)
   n = store.spell([100, 1])
-  expect store.find([word(100), word(1)], store.hash(n)) == n
-  expect store.find([word(101), word(1)], store.hash(n)) is none
+  expect store.find([word(100), word(1)], store.stamp(n).hash) == n
+  expect store.find([word(101), word(1)], store.stamp(n).hash) is none
 }
 
 test "a length can be made in the middle of a draft" {
@@ -83,11 +83,11 @@ test "a scope that fails gives back its numbers and its drafts" {
 test "a freed number is told apart from the one that takes its slot" {
   var store = Store.new(5)
   freed = store.spell([99])
-  hash = store.hash(freed)
+  stamp = store.stamp(freed)
   store.keep_only([])
-  expect not store.has(freed, hash)
+  expect not store.has(freed, stamp)
   expect store.spell([98]).slot() == freed.slot()
-  expect not store.has(freed, hash)
+  expect not store.has(freed, stamp)
 }
 
 type Step = make(u8) | let_go(u8) | collect

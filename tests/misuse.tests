@@ -75,3 +75,22 @@ test "a negative exponent is refused" {
   sim.allow_panics(1)
   expect tasks.isolated(() => call_unary(pool, call, exponent)) fails tasks.StopReport { .. }
 }
+
+// These two lengths were chosen so that the shifted number has the same hash as 2^100.
+test "a freed number isn't mistaken for one with the same slot and hash" {
+  var pool = Pool(max_nodes: 100)
+  kept = pool.sub(pool.power_of_two(giant.of(3_289_513_857_156_196_140)), giant.of(1))
+  pool.keep_only([kept])
+  freed = pool.power_of_two(giant.of(100))
+  pool.keep_only([kept])
+
+  shifted = pool.shl(kept, giant.of(105))
+  expect not pool.has(freed) and freed != shifted
+}
+
+test "a freed number stays freed when its value is made again" {
+  var pool = Pool(max_nodes: 100)
+  freed = pool.power_of_two(giant.of(100))
+  pool.keep_only([])
+  expect pool.has(pool.power_of_two(giant.of(100))) and not pool.has(freed)
+}
