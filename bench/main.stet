@@ -14,6 +14,7 @@ fn main() {
   time_product("2,000 runs of up to 1,000 bits", run_count: 2000, longest: 1000)
   time_product("1,000 long runs", run_count: 1000, longest: 1_000_000_000)
   for height in [10, 1000, 100_000] { time_towers(height) }
+  time_sequences(400)
 }
 
 fn timed<R: Owned, E>(name: Str, work: fn() -> R fails E) -> R fails E {
@@ -105,4 +106,20 @@ fn time_towers(height: Size) {
   product = timed("mul", () => pool.mul(total, difference))
   verify(product == pool.sub(pool.mul(a, a), pool.mul(b, b)))
   _ = timed("text", () => pool.text(a))
+}
+
+// These numbers have many giant runs, whose lengths have many too.
+fn time_sequences(steps: Size) {
+  Console.print("{steps} steps")
+  var pool = Pool(max_nodes), n = giant.of(3), total = giant.of(0)
+  timed("n -> n * 2^n", () => {
+    for _ in 0..steps {
+      n = pool.shl(n, n)
+      pool.keep_only([n])
+    }
+  })
+
+  timed("adding up towers", () => {
+    for height in 1..=steps { total = pool.add(total, pool.tower(height)) }
+  })
 }

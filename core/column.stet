@@ -11,8 +11,11 @@ pub inline fn column(operation: Operation, a: Bool, b: Bool, carry: Bool) -> Col
     :subtract => Int(a) - Int(b) - Int(carry) == Int(result.digit) - 2 * Int(result.carry)
   }
 
-  passes_carry = (a != b) == (operation == :add)
-  Column { digit: (a != b) != carry, carry: if passes_carry { carry } else { b } }
+  Column { digit: (a != b) != carry, carry: if passes_carry(operation, a, b) { carry } else { b } }
+}
+
+pub inline fn passes_carry(operation: Operation, a: Bool, b: Bool) -> Bool {
+  (a != b) == (operation == :add)
 }
 
 // This is why a carry can cross a whole run at once. While neither operand's digit changes, the

@@ -36,6 +36,21 @@ pub inline fn Runs.next(edit self, store: Store) -> Natural {
   word(u64(top + 1))
 }
 
+// Returns how many of their next runs two stored numbers have in common.
+pub fn Runs.shared_count(self, store: Store, other: Runs) -> Size {
+  most = min(@remaining(), other.remaining())
+  var count = 0
+  while count < most and store.runs[@at + count] == store.runs[other.at + count] { count += 1 }
+  count
+}
+
+// Passes over some runs of a stored number.
+pub fn Runs.skip(edit self, count: Size) {
+  require @edges == 0, count <= @remaining()
+
+  @at += count
+}
+
 pub fn lengths(store: Store, n: Natural) -> List<Natural> {
   var runs = Runs(store, n), all = List<Natural>()
   while runs.remaining() > 0 { all.push(runs.next(store)) }

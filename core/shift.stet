@@ -41,20 +41,44 @@ pub fn drops_ones(store: Store, n: Natural, count: Natural) -> Bool {
 
 // Reads through the run that holds bit number `count`, and returns its length from that bit up.
 fn skip_bits(edit store: Store, edit runs: Runs, count: Natural) -> Natural {
-  var to_skip = count, length = runs.next(store)
+  var to_skip = if count.is_word() { count } else { skip_groups(edit store, edit runs, count) }
+  var length = runs.next(store)
   while compare(store, length, to_skip) <= 0 {
-    var skipped = replace(edit length, runs.next(store))
-
-    // Short runs come off a giant count together, since each subtraction makes a giant number.
-    while not to_skip.is_word() and skipped.is_word() and length.bits <= max_word - skipped.bits {
-      skipped = word(skipped.bits + length.bits)
-      length = runs.next(store)
-    }
-
-    to_skip = sum.subtract(edit store, to_skip, skipped)
+    to_skip = sum.subtract(edit store, to_skip, length)
+    length = runs.next(store)
   }
 
   sum.subtract(edit store, length, to_skip)
+}
+
+// Reads the groups of runs that fit in `count` bits, and returns how many bits are left over. Their
+// totals are positions in the number, which are far simpler than a giant count less each in turn.
+fn skip_groups(edit store: Store, edit runs: Runs, count: Natural) -> Natural {
+  var ahead = runs, skipped = zero
+  while skipped != count {
+    group = next_group(store, edit ahead)
+    if compare(store, group, count) > 0 { break }
+    total = sum.add(edit store, skipped, group)
+    if compare(store, total, count) > 0 { break }
+    runs = ahead
+    skipped = total
+  }
+
+  sum.subtract(edit store, count, skipped)
+}
+
+// Reads one giant run, or as many short ones as add up to a word, and returns their length. Adding
+// each short run to a giant total would make a giant number for each.
+fn next_group(store: Store, edit runs: Runs) -> Natural {
+  var total = runs.next(store), ahead = runs
+  while total.is_word() and ahead.remaining() > 0 {
+    length = ahead.next(store)
+    if length.bits > max_word - total.bits { break }
+    total = word(total.bits + length.bits)
+    runs = ahead
+  }
+
+  total
 }
 
 fn push_rest(edit store: Store, edit runs: Runs) {

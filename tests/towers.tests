@@ -100,6 +100,46 @@ test "a giant run is worn down by runs that each fit in its offset" {
   expect_agreement(edit pool, apply(edit pool, :shr, stripes, exponent))
 }
 
+// How the exponents of a number's terms go up.
+type Ladder = even_steps | powers | towers
+
+fn rungs(ladder: Ladder, count: Size) -> List<Sum> {
+  step = plain.of(1).shl(plain.of(70))
+  var all: List<Sum> = [plain.of(0), plain.of(5), step]
+  while all.size < count {
+    last = all[all.size - 1]
+    all.push(match ladder {
+      :even_steps => last.add(step)
+      :powers => last.shl(plain.of(3))
+      :towers => plain.of(1).shl(last)
+    })
+  }
+
+  all
+}
+
+// The rungs are dealt out in blocks, to one number, the other or both. So one run often covers many
+// of the other number's, and the two often have many in common.
+test "numbers with many giant runs agree with the model" {
+  var rng = random.new(each(0..40)), pool = Pool(max_nodes: 1_000_000)
+  ladder = each(Ladder.all)
+  var x = plain.of(0), y = plain.of(0), owner = rng.below(3)
+  for exponent in rungs(ladder, if ladder == :towers { 10 } else { 24 }) {
+    if rng.chance(0.2) { owner = rng.below(3) }
+    term = plain.of(rng.below(8) * 2 - 7).shl(exponent)
+    if owner != 0 { x = x.add(term) }
+    if owner != 1 { y = y.add(term) }
+  }
+
+  a = Both { real: from_terms(edit pool, x), model: x }
+  b = Both { real: from_terms(edit pool, y), model: y }
+  for step in [Step.add, Step.sub] { expect_agreement(edit pool, apply(edit pool, step, a, b)) }
+  expect pool.add(pool.sub(a.real, b.real), b.real) == a.real
+
+  count = (rng.choice(y.terms) else return).exponent
+  expect pool.shr(a.real, from_terms(edit pool, count)) == from_terms(edit pool, x.shr(count))
+}
+
 test "sums on both sides of the widest flat number" {
   var pool = Pool(max_nodes: 10_000)
   width = small((1 << 62) + each(-1, 0, 1))

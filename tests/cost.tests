@@ -1,0 +1,67 @@
+// Numbers with few runs are cheap. A sum's scratch numbers and tables are all charged to the
+// budget, so a tight budget limits its work, in the same way on every machine.
+
+import giant { Giant, Pool }
+import random
+
+const steps = 100
+
+type Recurrence = times_power | power_plus | power_minus
+
+fn next(edit pool: Pool, recurrence: Recurrence, n: Giant) -> Giant {
+  match recurrence {
+    :times_power => pool.shl(n, n)
+    :power_plus => pool.add(pool.power_of_two(n), n)
+    :power_minus => pool.sub(pool.power_of_two(n), n)
+  }
+}
+
+// Returns the last two numbers of a sequence, which take about 2 * steps^2 nodes.
+fn last_two(edit pool: Pool, recurrence: Recurrence) -> (Giant, Giant) {
+  var n = giant.of(3), previous = n
+  for _ in 0..steps {
+    previous = replace(edit n, next(edit pool, recurrence, n))
+    pool.keep_only([n, previous])
+  }
+
+  (previous, n)
+}
+
+test "a step such as n -> n * 2^n takes a few scratch nodes for each step before it" {
+  var pool = Pool(max_nodes: 2 * steps * steps + 40 * steps)
+  expect last_two(edit pool, each(Recurrence.all)) succeeds
+}
+
+test "undoing such a step takes nodes in proportion to the number's own" {
+  recurrence = each(Recurrence.all)
+  var pool = Pool(max_nodes: 20 * steps * steps)
+  (previous, n) = last_two(edit pool, recurrence)
+  power = pool.power_of_two(previous)
+  undone = if recurrence == :times_power { pool.shr(n, previous) } else { pool.sub(n, power).abs() }
+  expect undone == previous
+}
+
+type Order = rising | falling | shuffled
+
+test "towers are added up and taken away in any order, with nodes in proportion to their count" {
+  var heights = List.filled_by(steps, at => at + 1), rng = random.new(1)
+  match each(Order.all) {
+    :rising => {}
+    :falling => heights.reverse()
+    :shuffled => rng.shuffle(edit heights)
+  }
+
+  var pool = Pool(max_nodes: 80 * steps), total = giant.of(0)
+  for height in heights {
+    total = pool.add(total, pool.tower(height))
+    pool.keep_only([total])
+  }
+
+  expect pool.shr(total, pool.tower(steps - 1)) == giant.of(1)
+  for height in heights {
+    total = pool.sub(total, pool.tower(height))
+    pool.keep_only([total])
+  }
+
+  expect total == giant.of(0)
+}
