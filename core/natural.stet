@@ -11,6 +11,8 @@ pub data Natural { bits: u64 }
 pub const zero = Natural { bits: 0 }
 pub const one = Natural { bits: 1 }
 
+pub const no_slot = -1
+
 pub fn word(value: u64) -> Natural {
   require value <= max_word
 

@@ -3,7 +3,8 @@
 // A node is one run length. To make a number, push its runs from the lowest up, and call `finish`.
 // Drafts form a stack, so a run's length can itself be made while its number is unfinished.
 
-import ./natural { Natural, in_slot, low_ones, max_word, word }
+import ./index { Index }
+import ./natural { Natural, in_slot, low_ones, max_word, no_slot, word }
 
 // An operation needed more nodes than its pool had left, out of `max_nodes`.
 pub data OverBudget { max_nodes: Size }
@@ -13,8 +14,6 @@ OverBudget is Shown {
     "the operation would exceed the node budget (max_nodes: {@max_nodes})"
   }
 }
-
-const no_slot = -1
 
 // Tells a stored number from the others that have had its slot. A store never gives out a serial
 // twice. The hash depends only on the value, and tells apart the numbers of different stores.
@@ -26,8 +25,7 @@ pub data Entry {
   start: Size,
   end: Size,
   width: Natural,  // The sum of the runs. With this at hand, comparing needs no arithmetic.
-  stamp: Stamp,
-  next_in_bucket: Int = no_slot,
+  serial: Int,
   one_less: Int = no_slot,  // See `set_neighbors`.
   one_more: Int = no_slot,
   is_marked: Bool = false,  // This is only set during `keep_only`.
@@ -45,8 +43,7 @@ pub type Store {
   // The slots in use, in the order of their runs. A number comes after all that it refers to.
   by_age: List<Size> = [],
 
-  // The first slot of each hash chain. The size is a power of two.
-  buckets: List<Int> = [no_slot],
+  index: Index = Index.new(),
 }
   claim @runs.size + @drafts.size + @lent <= @max_nodes
 
@@ -66,14 +63,18 @@ pub fn Store.width(self, n: Natural) -> Natural {
 }
 
 pub fn Store.stamp(self, n: Natural) -> Stamp {
-  if n.is_word() { Stamp { hash: n.bits } } else { @entry(n).stamp }
+  Stamp { serial: if n.is_word() { 0 } else { @entry(n).serial }, hash: @hash(n) }
+}
+
+fn Store.hash(self, n: Natural) -> u64 {
+  if n.is_word() { n.bits } else { @index.hash(n.slot()) }
 }
 
 // Says whether `n` is here, and is still the number that `stamp` was taken from.
 pub fn Store.has(self, n: Natural, stamp: Stamp) -> Bool {
   if n.is_word() { return true }
   entry = @entries.get(n.slot()) else return false
-  entry.start < entry.end and entry.stamp == stamp
+  entry.start < entry.end and @stamp(n) == stamp
 }
 
 // Records that `upper` is `lower` + 1, for as long as both are stored. It doesn't keep either
@@ -142,17 +143,16 @@ fn Store.intern(edit self, from: Size, width: Natural) -> Natural {
     return known
   }
 
-  if @by_age.size == @buckets.size { @grow_buckets() }
   start = @runs.size
   @runs.extend(@drafts[from..])
   @drafts.truncate(from)
 
   @last_serial += 1
-  entry = Entry { start, end: @runs.size, width, stamp: Stamp { serial: @last_serial, hash } }
+  entry = Entry { start, end: @runs.size, width, serial: @last_serial }
   slot = @vacant.pop() else @entries.size
   if slot == @entries.size { @entries.push(entry) } else { @entries[slot] = entry }
   @by_age.push(slot)
-  @link(slot)
+  @index.add(slot, hash)
   in_slot(slot)
 }
 
@@ -191,7 +191,7 @@ fn Store.stored_parts(self, n: Natural) -> List<Natural> {
 
 fn Store.hash_runs(self, lengths: [Natural]) -> u64 {
   var hash: u64 = 0x243f_6a88_85a3_08d3
-  for length in lengths { hash = mix(hash ^ @stamp(length).hash) }
+  for length in lengths { hash = mix(hash ^ @hash(length)) }
 
   // Without a last round, a length would cancel any runs below it that were the same as its own.
   mix(~hash)
@@ -202,43 +202,14 @@ fn mix(bits: u64) -> u64 {
   product ^ (product >> 32)
 }
 
-fn Store.bucket(self, hash: u64) -> Int { Int(hash & u64(@buckets.size - 1)) }
-
 fn Store.find(self, lengths: [Natural], hash: u64) -> Natural? {
-  var slot = @buckets[@bucket(hash)]
+  var slot = @index.first(hash)
   while slot != no_slot {
-    entry = @entries[slot]
-    if entry.stamp.hash == hash and @runs[entry.start..entry.end] == lengths {
-      return in_slot(slot)
-    }
-
-    slot = entry.next_in_bucket
+    if @index.hash(slot) == hash and @runs_of(in_slot(slot)) == lengths { return in_slot(slot) }
+    slot = @index.next(slot)
   }
 
   none
-}
-
-fn Store.link(edit self, slot: Size) {
-  bucket = @bucket(@entries[slot].stamp.hash)
-  @entries[slot].next_in_bucket = replace(edit @buckets[bucket], slot)
-}
-
-fn Store.unlink(edit self, slot: Size) {
-  bucket = @bucket(@entries[slot].stamp.hash)
-  next = @entries[slot].next_in_bucket
-  var previous = @buckets[bucket]
-  if previous == slot {
-    @buckets[bucket] = next
-    return
-  }
-
-  while @entries[previous].next_in_bucket != slot { previous = @entries[previous].next_in_bucket }
-  @entries[previous].next_in_bucket = next
-}
-
-fn Store.grow_buckets(edit self) {
-  @buckets = List.filled(@buckets.size * 2, no_slot)
-  for age in 0..@by_age.size { @link(@by_age[age]) }
 }
 
 // Runs `make`, and frees all that it made except what its result needs. If it fails, the store is
@@ -293,7 +264,7 @@ fn Store.free(edit self, slot: Size) {
   entry = @entries[slot]
   if entry.one_less != no_slot { @entries[entry.one_less].one_more = no_slot }
   if entry.one_more != no_slot { @entries[entry.one_more].one_less = no_slot }
-  @unlink(slot)
+  @index.remove(slot)
   @entries[slot].end = entry.start
   @vacant.push(slot)
 }
