@@ -63,7 +63,7 @@ pub fn Pool.max_nodes(self) -> Size { @store.max_nodes }
 pub fn Pool.node_count(self) -> Size {
   claim result <= @max_nodes()
 
-  @store.runs.size
+  @store.arena.runs.size
 }
 
 // Says whether `n` can be used with this pool, rather than being another's or having been freed.

@@ -30,7 +30,7 @@ pub inline fn Runs.next(edit self, store: Store) -> Natural {
   require @remaining() > 0
 
   @at += 1
-  if @edges == 0 { return store.runs[@at - 1] }
+  if @edges == 0 { return store.arena.runs[@at - 1] }
   top = @edges.trailing_zeros()
   @edges = (@edges >> top) >> 1
   word(u64(top + 1))
@@ -40,7 +40,10 @@ pub inline fn Runs.next(edit self, store: Store) -> Natural {
 pub fn Runs.shared_count(self, store: Store, other: Runs) -> Size {
   most = min(@remaining(), other.remaining())
   var count = 0
-  while count < most and store.runs[@at + count] == store.runs[other.at + count] { count += 1 }
+  while count < most and store.arena.runs[@at + count] == store.arena.runs[other.at + count] {
+    count += 1
+  }
+
   count
 }
 

@@ -3,8 +3,11 @@
 // A node is one run length. To make a number, push its runs from the lowest up, and call `finish`.
 // Drafts form a stack, so a run's length can itself be made while its number is unfinished.
 
+import ./arena { Arena, Entry }
 import ./index { Index }
+import ./marks { mark_needed }
 import ./natural { Natural, in_slot, low_ones, max_word, no_slot, word }
+import ./neighbors { Neighbors }
 
 // An operation needed more nodes than its pool had left, out of `max_nodes`.
 pub data OverBudget { max_nodes: Size }
@@ -19,42 +22,25 @@ OverBudget is Shown {
 // twice. The hash depends only on the value, and tells apart the numbers of different stores.
 pub data Stamp { serial: Int = 0, hash: u64 }
 
-// A stored number. Its runs are `start..end` of the store's. They alternate between zeros and ones,
-// none is empty, and the last is of ones.
-pub data Entry {
-  start: Size,
-  end: Size,
-  width: Natural,  // The sum of the runs. With this at hand, comparing needs no arithmetic.
-  serial: Int,
-  one_less: Int = no_slot,  // See `set_neighbors`.
-  one_more: Int = no_slot,
-  is_marked: Bool = false,  // This is only set during `keep_only`.
-}
-
 pub type Store {
   pub readonly max_nodes: Size,
-  pub readonly runs: List<Natural> = [],
   pub readonly drafts: List<Natural> = [],
   lent: Size = 0,  // These nodes stand for scratch space that an operation keeps elsewhere.
-  last_serial: Int = 0,
-  entries: List<Entry> = [],
-  vacant: List<Size> = [],  // The entries in these slots have no runs.
-
-  // The slots in use, in the order of their runs. A number comes after all that it refers to.
-  by_age: List<Size> = [],
-
+  pub readonly arena: Arena = Arena.new(),
   index: Index = Index.new(),
+  neighbors: Neighbors = Neighbors.new(),
+  marks: List<Bool> = [],  // One for each slot. They only mean anything during `keep_only`.
 }
-  claim @runs.size + @drafts.size + @lent <= @max_nodes
+  claim @arena.runs.size + @drafts.size + @lent <= @max_nodes
 
 pub fn Store.new(max_nodes: Size) -> Store { Store { max_nodes } }
 
-pub fn Store.entry(self, n: Natural) -> read Entry { @entries[n.slot()] }
+pub fn Store.entry(self, n: Natural) -> read Entry { @arena.entries[n.slot()] }
 
 // Returns the run lengths of a number that isn't a word, lowest first.
 pub fn Store.runs_of(self, n: Natural) -> [Natural] {
   entry = @entry(n)
-  @runs[entry.start..entry.end]
+  @arena.runs[entry.start..entry.end]
 }
 
 // Returns how many binary digits a number has.
@@ -73,7 +59,7 @@ fn Store.hash(self, n: Natural) -> u64 {
 // Says whether `n` is here, and is still the number that `stamp` was taken from.
 pub fn Store.has(self, n: Natural, stamp: Stamp) -> Bool {
   if n.is_word() { return true }
-  entry = @entries.get(n.slot()) else return false
+  entry = @arena.entries.get(n.slot()) else return false
   entry.start < entry.end and @stamp(n) == stamp
 }
 
@@ -81,18 +67,16 @@ pub fn Store.has(self, n: Natural, stamp: Stamp) -> Bool {
 // alive.
 pub fn Store.set_neighbors(edit self, lower: Natural, upper: Natural) {
   if lower.is_word() { return }
-  @entries[lower.slot()].one_more = upper.slot()
-  @entries[upper.slot()].one_less = lower.slot()
+  @neighbors.add(lower.slot(), upper.slot())
 }
 
 // Returns n + 1 or n - 1, if that has been recorded.
 pub fn Store.neighbor(self, n: Natural, is_upper: Bool) -> Natural? {
   if n.is_word() { return none }
-  slot = if is_upper { @entry(n).one_more } else { @entry(n).one_less }
-  if slot == no_slot { none } else { in_slot(slot) }
+  in_slot(try @neighbors.get(n.slot(), is_upper))
 }
 
-pub fn Store.room(self) -> Int { @max_nodes - @runs.size - @drafts.size - @lent }
+pub fn Store.room(self) -> Int { @max_nodes - @arena.runs.size - @drafts.size - @lent }
 
 // Adds a run to the newest draft.
 pub inline fn Store.push(edit self, length: Natural) {
@@ -143,15 +127,8 @@ fn Store.intern(edit self, from: Size, width: Natural) -> Natural {
     return known
   }
 
-  start = @runs.size
-  @runs.extend(@drafts[from..])
+  slot = @arena.add(@drafts[from..], width)
   @drafts.truncate(from)
-
-  @last_serial += 1
-  entry = Entry { start, end: @runs.size, width, serial: @last_serial }
-  slot = @vacant.pop() else @entries.size
-  if slot == @entries.size { @entries.push(entry) } else { @entries[slot] = entry }
-  @by_age.push(slot)
   @index.add(slot, hash)
   in_slot(slot)
 }
@@ -215,7 +192,7 @@ fn Store.find(self, lengths: [Natural], hash: u64) -> Natural? {
 // Runs `make`, and frees all that it made except what its result needs. If it fails, the store is
 // left with just what it had before.
 pub fn Store.scoped(edit self, make: fn(edit Store) -> Natural fails OverBudget) -> Natural {
-  before = Checkpoint { age: @by_age.size, draft_count: @drafts.size, lent: @lent }
+  before = Checkpoint { age: @arena.by_age.size, draft_count: @drafts.size, lent: @lent }
   made = make(edit self) catch failure {
     @roll_back(before, kept: [])
     fail failure
@@ -235,55 +212,19 @@ fn Store.roll_back(edit self, to: Checkpoint, kept: [Natural]) {
   @keep_only(kept, from_age: to.age)
 }
 
-// Frees the numbers that `roots` don't need, apart from the oldest `from_age`. The others stay in
-// their slots, and their runs are moved down to close the gaps.
+// Frees the numbers that neither `roots` nor the drafts need, apart from the oldest `from_age`. The
+// others stay in their slots, and their runs are moved down to close the gaps.
 pub fn Store.keep_only(edit self, roots: [Natural], from_age: Size = 0) {
-  oldest = @by_age.get(from_age) else return
-  var end = @entries[oldest].start, kept = from_age
-  @mark_reachable(roots, from_age)
-  for age in from_age..@by_age.size {
-    slot = @by_age[age]
-    entry = @entries[slot]
-    if entry.is_marked {
-      count = entry.end - entry.start
-      @runs.copy_items(entry.start, end, count)
-      @entries[slot] = Entry { ..entry, start: end, end: end + count, is_marked: false }
-      @by_age[kept] = slot
-      end += count
-      kept += 1
-    } else {
-      @free(slot)
-    }
+  if from_age >= @arena.by_age.size { return }
+
+  @marks.grow_to(@arena.entries.size, false)
+  mark_needed(@arena, edit @marks, roots, @drafts, from_age)
+  for age in from_age..@arena.by_age.size {
+    slot = @arena.by_age[age]
+    if @marks[slot] { continue }
+    @index.remove(slot)
+    @neighbors.forget(slot)
   }
 
-  @runs.truncate(end)
-  @by_age.truncate(kept)
-}
-
-fn Store.free(edit self, slot: Size) {
-  entry = @entries[slot]
-  if entry.one_less != no_slot { @entries[entry.one_less].one_more = no_slot }
-  if entry.one_more != no_slot { @entries[entry.one_more].one_less = no_slot }
-  @index.remove(slot)
-  @entries[slot].end = entry.start
-  @vacant.push(slot)
-}
-
-// Numbers only refer to older ones, so one pass from the newest finds them all, with no recursion.
-fn Store.mark_reachable(edit self, roots: [Natural], from_age: Size) {
-  first_run = @entries[@by_age[from_age]].start
-  for root in roots { @mark(root, first_run) }
-  for age in reverse from_age..@by_age.size {
-    entry = @entries[@by_age[age]]
-
-    // If the width is a word, then so is every run.
-    if not entry.is_marked or entry.width.is_word() { continue }
-    @mark(entry.width, first_run)
-    for at in entry.start..entry.end { @mark(@runs[at], first_run) }
-  }
-}
-
-// An entry from before `first_run` won't be swept, so nothing would clear a mark on it.
-fn Store.mark(edit self, n: Natural, first_run: Size) {
-  if not n.is_word() and @entry(n).start >= first_run { @entries[n.slot()].is_marked = true }
+  @arena.sweep(@marks, from_age)
 }

@@ -25,7 +25,7 @@ test "a value is stored once, as the table grows" {
     expect store.runs_of(n) == [word(u64(at + 64)), word(1)]
   }
 
-  expect store.runs.size == 2000
+  expect store.arena.runs.size == 2000
 }
 
 test "a number isn't mistaken for another with the same hash" {
@@ -64,7 +64,7 @@ test "a scope keeps its result, with its lengths and width, and nothing else" {
     inner.finish(0, width)
   })
 
-  expect store.runs.size == 6 and store.runs_of(older) == [word(99)]
+  expect store.arena.runs.size == 6 and store.runs_of(older) == [word(99)]
   expect store.runs_of(store.runs_of(n)[1]) == [word(70)]
   expect store.runs_of(store.width(n)) == [word(70), word(1)]
 }
@@ -100,7 +100,7 @@ test "kept numbers are found again, whatever is freed around them" (steps: List<
       :let_go(key) => _ = held.swap_remove(key)
       :collect => {
         store.keep_only(held.values())
-        expect store.runs.size == 2 * held.size
+        expect store.arena.runs.size == 2 * held.size
       }
     }
 

@@ -16,5 +16,5 @@ test "each entry in an adder's tables takes a node" {
   _ = adder.solve(edit store, Problem { operation: :subtract, a, b })
 
   expect adder.answers.size > max_nesting and adder.orders.size > 0
-  expect store.room() == 100_000 - store.runs.size - adder.answers.size - adder.orders.size
+  expect store.room() == 100_000 - store.arena.runs.size - adder.answers.size - adder.orders.size
 }
