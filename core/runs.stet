@@ -2,20 +2,18 @@
 
 import ./natural { Natural, word }
 import ./store { Store }
+import ./words
 
 // It holds positions and not a slice, so that numbers can be made while it's in use. It's valid
 // until something older than its number is freed.
 pub type Runs {
-  edges: u64 = 0,  // For a word, this has a one at the top of each run that's left.
+  bits: u64 = 0,  // For a word, these are the runs that are left.
   at: Size = 0,
   end: Size,
 }
 
 pub fn Runs.new(store: Store, n: Natural) -> Runs {
-  if n.is_word() {
-    edges = n.bits ^ (n.bits >> 1)
-    return Runs { edges, end: edges.count_ones() }
-  }
+  if n.is_word() { return Runs { bits: n.bits, end: words.run_count(n.bits) } }
 
   entry = store.entry(n)
   Runs { at: entry.start, end: entry.end }
@@ -30,10 +28,7 @@ pub inline fn Runs.next(edit self, store: Store) -> Natural {
   require @remaining() > 0
 
   @at += 1
-  if @edges == 0 { return store.arena.runs[@at - 1] }
-  top = @edges.trailing_zeros()
-  @edges = (@edges >> top) >> 1
-  word(u64(top + 1))
+  if @bits == 0 { store.arena.runs[@at - 1] } else { word(u64(words.pop_run(edit @bits))) }
 }
 
 // Returns how many of their next runs two stored numbers have in common.
@@ -49,7 +44,7 @@ pub fn Runs.shared_count(self, store: Store, other: Runs) -> Size {
 
 // Passes over some runs of a stored number.
 pub fn Runs.skip(edit self, count: Size) {
-  require @edges == 0, count <= @remaining()
+  require @bits == 0, count <= @remaining()
 
   @at += count
 }

@@ -53,7 +53,7 @@ pub proof fn width_is_at_most(n: Int, width: Int) {
   }
 }
 
-proof fn digits_flip(lengths: [Int]) {
+pub proof fn digits_flip(lengths: [Int]) {
   spec ones = spelled(lengths, true)
   spec zeros = spelled(lengths, false)
 
@@ -158,5 +158,24 @@ pub proof fn low_runs_bounds(n: Int, count: Int) {
   if above > 0 {
     one_more_run(n, count)
     low_runs_bounds(n, count + 1)
+  }
+}
+
+pub proof fn width_is_less(n: Int) {
+  require n >= 0
+  decreases n
+  claim width_of(n) <= n and (n < 3 or width_of(n) < n)
+
+  if n > 0 {
+    unfold width_of(n)
+    width_is_less(n / 2)
+  }
+}
+
+pub proof fn lengths_fit_width(n: Int) {
+  claim every at in 0..lengths_of(n).size { 0 < lengths_of(n)[at] <= width_of(n) } by {
+    one_more_run(n, at)
+    low_runs_bounds(n, at)
+    low_runs_bounds(n, at + 1)
   }
 }
