@@ -107,6 +107,23 @@ pub spec fn Arena.extends(self, earlier: Arena) -> Bool {
     }
 }
 
+pub proof fn arenas_keep_extending(last: Arena, middle: Arena, first: Arena) {
+  about last.extends(middle), middle.extends(first)
+  claim if last.extends(middle) and middle.extends(first) { last.extends(first) }
+}
+
+pub proof fn same_count_same_runs(later: Arena, earlier: Arena) {
+  require later.extends(earlier), later.by_age.size <= earlier.by_age.size
+  claim later.runs.size == earlier.runs.size
+}
+
+pub fn Arena.runs_in(self, slot: Int) -> [Natural] {
+  claim result == @record(slot).runs
+
+  entry = @entries[slot]
+  @runs[entry.start..entry.end]
+}
+
 pub fn Arena.add(edit self, lengths: [Natural], width: Natural) -> Size {
   require not lengths.is_empty()
   claim @has(result) and not (old self).has(result) and result <= old @entries.size
@@ -138,6 +155,10 @@ pub fn Arena.add(edit self, lengths: [Natural], width: Natural) -> Size {
   slot
 }
 
+pub spec fn are_unmarked(arena: Arena, is_marked: [Bool], from_age: Size) -> Bool {
+  every age in from_age..arena.by_age.size { is_marked.get(arena.by_age[age]) == false }
+}
+
 // Frees the slots that aren't marked, apart from the oldest `from_age`, and moves the others' runs
 // down to close the gaps.
 pub fn Arena.sweep(edit self, is_marked: [Bool], from_age: Size) {
@@ -146,6 +167,7 @@ pub fn Arena.sweep(edit self, is_marked: [Bool], from_age: Size) {
   require from_age < @by_age.size, is_marked.size == @entries.size
   claim @entries.size == before.entries.size and @last_serial == before.last_serial
   claim @runs.size <= before.runs.size
+  claim if are_unmarked(before, is_marked, from_age) { @by_age.size == from_age }
   claim every slot: Int {
     @has(slot) == (before.has(slot) and (before.age(slot) < from_age or is_marked[slot]))
   }
@@ -207,6 +229,7 @@ pub fn Arena.sweep(edit self, is_marked: [Bool], from_age: Size) {
       every older in 0..at { @entries[@by_age[older]].is_before(@entries[@by_age[at]]) }
     }
 
+    invariant if are_unmarked(before, is_marked, from_age) { kept == from_age }
     invariant are_vacant(@vacant, @entries)
 
     slot = @by_age[age]

@@ -1,6 +1,6 @@
 // Finds the stored numbers that are still needed.
 
-import ./arena { Arena }
+import ./arena { Arena, are_unmarked }
 import ./natural { Natural }
 
 // A number's runs and width are words or older numbers. If the width is a word, so is every run.
@@ -17,7 +17,7 @@ pub spec fn refers_back(arena: Arena) -> Bool {
   }
 }
 
-spec fn is_older(arena: Arena, n: Natural, serial: Int) -> Bool {
+pub spec fn is_older(arena: Arena, n: Natural, serial: Int) -> Bool {
   n.is_word() or (arena.has(n.slot()) and arena.record(n.slot()).serial < serial)
 }
 
@@ -51,9 +51,7 @@ pub fn mark_needed(
     }
   }
 
-  claim if roots.is_empty() and drafts.is_empty() {
-    every age in from_age..arena.by_age.size { marks.get(arena.by_age[age]) == false }
-  }
+  claim if roots.is_empty() and drafts.is_empty() { are_unmarked(arena, marks, from_age) }
 
   for age in from_age..arena.by_age.size {
     invariant every done in from_age..age { marks.get(arena.by_age[done]) == false }

@@ -3,11 +3,20 @@
 // A node is one run length. To make a number, push its runs from the lowest up, and call `finish`.
 // Drafts form a stack, so a run's length can itself be made while its number is unfinished.
 
-import ./arena { Arena, Entry }
+part store_proofs
+
+import ./arena { Arena, Entry, Record }
+import ./contents {
+  Drafted, are_distinct, are_drafted, are_indexed, are_spelled, differ_by_one, spells,
+}
+import ./hashing { hash_of, hash_of_runs }
 import ./index { Index }
-import ./marks { mark_needed }
-import ./natural { Natural, in_slot, low_ones, max_word, no_slot, word }
+import ./marks { mark_needed, refers_back }
+import ./natural { Natural, in_slot, max_word, no_slot, word }
 import ./neighbors { Neighbors }
+import ./spelling { lengths_of, spelled, width_of }
+import ./values { Values }
+import ./words
 
 // An operation needed more nodes than its pool had left, out of `max_nodes`.
 pub data OverBudget { max_nodes: Size }
@@ -30,34 +39,83 @@ pub type Store {
   index: Index = Index.new(),
   neighbors: Neighbors = Neighbors.new(),
   marks: List<Bool> = [],  // One for each slot. They only mean anything during `keep_only`.
+  pub readonly values: ProofOnly<Values> = proof_only(Values {}),
+  pub readonly drafted: ProofOnly<Drafted> = proof_only(Drafted {}),
 }
   claim @arena.runs.size + @drafts.size + @lent <= @max_nodes
+  claim are_spelled(@values, @arena) and refers_back(@arena)
+  claim are_distinct(@values)
+  claim are_indexed(@values, @index)
+  claim differ_by_one(@values, @neighbors)
+  claim @drafted.lengths.size == @drafts.size and are_drafted(@values, @drafts, @drafted.lengths)
+  claim every method { @max_nodes == old @max_nodes }
 
 pub fn Store.new(max_nodes: Size) -> Store { Store { max_nodes } }
+
+// The exact value of a number, or -1 if it isn't here.
+pub spec fn Store.value(self, n: Natural) -> Int {
+  claim n.is_word() or result == -1 or result > max_word
+
+  @values.of(n)
+}
+
+pub spec fn Store.holds(self, n: Natural) -> Bool { @value(n) >= 0 }
+
+// Every number that `earlier` had is still here, in the same place.
+pub spec fn Store.extends(self, earlier: Store) -> Bool {
+  @arena.extends(earlier.arena) and @values.extends(earlier.values)
+}
+
+// What every operation promises. It only adds to the store, and leaves drafts only if it fails.
+pub spec fn Store.follows(self, earlier: Store, has_succeeded: Bool) -> Bool {
+  @extends(earlier)
+    and if has_succeeded {
+      @drafted == earlier.drafted
+    } else {
+      earlier.drafted.lengths.is_prefix_of(@drafted.lengths)
+    }
+}
 
 pub fn Store.entry(self, n: Natural) -> read Entry { @arena.entries[n.slot()] }
 
 // Returns the run lengths of a number that isn't a word, lowest first.
 pub fn Store.runs_of(self, n: Natural) -> [Natural] {
+  claim if @holds(n) { @values.are(result, lengths_of(@value(n))) }
+
   entry = @entry(n)
+  proof if @holds(n) { stored_form(self, n) }
   @arena.runs[entry.start..entry.end]
 }
 
 // Returns how many binary digits a number has.
 pub fn Store.width(self, n: Natural) -> Natural {
+  claim if @holds(n) { @value(result) == width_of(@value(n)) }
+
+  proof if n.is_word() { words.word_width(n.bits) } else if @holds(n) { stored_form(self, n) }
   if n.is_word() { word(u64(n.bits.bit_width())) } else { @entry(n).width }
 }
 
 pub fn Store.stamp(self, n: Natural) -> Stamp {
+  claim if @holds(n) { result == @stamp_of(n) }
+
   Stamp { serial: if n.is_word() { 0 } else { @entry(n).serial }, hash: @hash(n) }
 }
 
+pub spec fn Store.stamp_of(self, n: Natural) -> Stamp {
+  serial = if n.is_word() { 0 } else { @arena.entries.get(n.slot())?.serial else 0 }
+  Stamp { serial, hash: hash_of(@value(n)) }
+}
+
 fn Store.hash(self, n: Natural) -> u64 {
+  claim if @holds(n) { result == hash_of(@value(n)) }
+
   if n.is_word() { n.bits } else { @index.hash(n.slot()) }
 }
 
 // Says whether `n` is here, and is still the number that `stamp` was taken from.
 pub fn Store.has(self, n: Natural, stamp: Stamp) -> Bool {
+  claim result == (n.is_word() or (@holds(n) and stamp == @stamp_of(n)))
+
   if n.is_word() { return true }
   entry = @arena.entries.get(n.slot()) else return false
   entry.start < entry.end and @stamp(n) == stamp
@@ -66,12 +124,18 @@ pub fn Store.has(self, n: Natural, stamp: Stamp) -> Bool {
 // Records that `upper` is `lower` + 1, for as long as both are stored. It doesn't keep either
 // alive.
 pub fn Store.set_neighbors(edit self, lower: Natural, upper: Natural) {
+  proved require @holds(lower) and @value(upper) == @value(lower) + 1
+
   if lower.is_word() { return }
   @neighbors.add(lower.slot(), upper.slot())
 }
 
 // Returns n + 1 or n - 1, if that has been recorded.
 pub fn Store.neighbor(self, n: Natural, is_upper: Bool) -> Natural? {
+  claim if result is some(found) {
+    @holds(found) and @value(found) == @value(n) + if is_upper { 1 } else { -1 }
+  }
+
   if n.is_word() { return none }
   in_slot(try @neighbors.get(n.slot(), is_upper))
 }
@@ -80,18 +144,35 @@ pub fn Store.room(self) -> Int { @max_nodes - @arena.runs.size - @drafts.size - 
 
 // Adds a run to the newest draft.
 pub inline fn Store.push(edit self, length: Natural) {
+  proved require @value(length) > 0
   claim fails == ((old self).room() == 0)
+  claim @drafted.lengths == old @drafted.lengths + if succeeds { [@value(length)] } else { [] }
 
   if @room() < 1 { fail OverBudget { max_nodes: @max_nodes } }
   @drafts.push(length)
+  @drafted = proof_only(Drafted { lengths: @drafted.lengths + [@values.of(length)] })
 }
 
+// Adds runs whose lengths are all words.
 pub fn Store.push_all(edit self, lengths: [Natural]) {
+  spec added = lengths.map(length => Int(length.bits))
+
+  proved require every length in lengths { 0 < length.bits <= max_word }
+  claim fails == ((old self).room() < lengths.size)
+  claim @drafted.lengths == old @drafted.lengths + if succeeds { added } else { [] }
+
   if @room() < lengths.size { fail OverBudget { max_nodes: @max_nodes } }
   @drafts.extend(lengths)
+  @drafted = proof_only(Drafted { lengths: @drafted.lengths + added })
 }
 
-pub fn Store.drop_drafts(edit self, from: Size) { @drafts.truncate(from) }
+pub fn Store.drop_drafts(edit self, from: Size) {
+  require from <= @drafts.size
+  claim @drafted.lengths == (old @drafted.lengths)[..from]
+
+  @drafts.truncate(from)
+  @drafted = proof_only(Drafted { lengths: @drafted.lengths[..from] })
+}
 
 // Counts one more node against the budget, until the current scope ends.
 pub fn Store.lend_node(edit self) {
@@ -102,47 +183,127 @@ pub fn Store.lend_node(edit self) {
 // Pops the runs in `drafts[from..]`, and returns the one form of the number that they spell. The
 // last is of ones, and `width` is their sum.
 pub fn Store.finish(edit self, from: Size, width: Natural) -> Natural {
-  n = as_word(@drafts[from..], width) else return @intern(from, width)
-  @drafts.truncate(from)
-  n
-}
+  spec lengths = (old @drafted.lengths)[from..]
 
-fn as_word(lengths: [Natural], width: Natural) -> Natural? {
-  if not width.is_word() or width.bits > 64 { return none }
+  require from <= @drafts.size
+  proved require @value(width) == spelled(lengths, true).width
+  claim @holds(result) and @value(result) == spelled(lengths, true).value
+  claim @extends(old self) and @drafted.lengths == (old @drafted.lengths)[..from]
+  claim @room() >= (old self).room()
 
-  // Each run flips all the bits up to its top, so the last run is flipped once, and so on down.
-  var value: u64 = 0, top = 0
-  for length in lengths {
-    top += Int(length.bits)
-    value ^= low_ones(top)
+  proof draft_has_its_form(self, from)
+  if width.bits <= 64 {
+    value = words.from_runs(@drafts[from..], proof_only(lengths))
+    if value <= max_word {
+      @drop_drafts(from)
+      return word(value)
+    }
   }
 
-  if value <= max_word { word(value) } else { none }
+  proof spelling.width_is_at_most(spelled(lengths, true).value, 64)
+  @intern(from, width)
 }
 
 fn Store.intern(edit self, from: Size, width: Natural) -> Natural {
-  hash = @hash_runs(@drafts[from..])
+  spec value = spelled((old @drafted.lengths)[from..], true).value
+
+  require from <= @drafts.size
+  proved require value > max_word and @value(width) == width_of(value)
+  claim @value(result) == value
+  claim @extends(old self) and @drafted.lengths == (old @drafted.lengths)[..from]
+  claim @room() >= (old self).room()
+
+  proof draft_has_its_form(self, from)
+  hash = @hash_runs(@drafts[from..], proof_only(spelled(@drafted.lengths[from..], true)))
   if @find(@drafts[from..], hash) is some(known) {
-    @drafts.truncate(from)
+    proof same_runs_same_value(self, known.slot(), @drafts[from..], value)
+    @drop_drafts(from)
     return known
   }
 
+  prove every slot in 0..@values.in_slots.size { @values.in_slots[slot] != value } by {
+    same_runs_same_value(self, slot, @drafts[from..], value)
+  }
+
   slot = @arena.add(@drafts[from..], width)
-  @drafts.truncate(from)
   @index.add(slot, hash)
+  @drafts.truncate(from)
+  @drafted = proof_only(Drafted { lengths: @drafted.lengths[..from] })
+  @values = proof_only(@values.with_value(slot, value))
+  proof adding_keeps_spellings(old self, @arena, slot, value)
   in_slot(slot)
+}
+
+fn Store.hash_runs(self, lengths: [Natural], number: ProofOnly<spelling.Bits>) -> u64 {
+  proved require number.value > max_word and @values.are(lengths, lengths_of(number.value))
+  claim result == hash_of(number.value)
+
+  proof spelling.lengths_fit_width(number.value)
+  proof spelling.width_is_less(number.value)
+  var hash = hashing.seed
+  for at, length in lengths {
+    invariant hash == hash_of_runs(number.value, at)
+
+    proof unfold hash_of_runs(number.value, at + 1)
+    hash = hashing.with_length(hash, @hash(length))
+  }
+
+  hashing.finish(hash)
+}
+
+fn Store.find(self, lengths: [Natural], hash: u64) -> Natural? {
+  claim if result is some(n) {
+    not n.is_word() and @holds(n) and @arena.record(n.slot()).runs == lengths
+  } else {
+    every slot: Int {
+      if @index.hash_in(slot) == hash { @arena.record(slot).runs != lengths }
+    }
+  }
+
+  var slot = @index.first(hash)
+  while slot != no_slot {
+    invariant slot == no_slot or @index.hash_in(slot) is not none
+    invariant every wanted: Int {
+      if @index.hash_in(wanted) == hash and @arena.record(wanted).runs == lengths {
+        slot != no_slot and @index.leads_to(slot, wanted)
+      }
+    }
+
+    if @index.hash(slot) == hash and @arena.runs_in(slot) == lengths { return in_slot(slot) }
+    slot = @index.next(slot)
+  }
+
+  none
 }
 
 // Returns this store's number with the value that `n` has in `source`.
 pub fn Store.copy_from(edit self, source: Store, n: Natural) -> Natural {
+  proved require source.holds(n)
+  claim if succeeds { @value(result) == source.value(n) }
+
   var copies = Map<Natural, Natural>()
   for part in source.stored_parts(n) {
+    invariant are_copies(copies, source.values, @values)
+
+    spec value = source.value(part)
+    proof spelling.runs_spell_their_number(value)
     from = @drafts.size
-    for length in source.runs_of(part) { @push(copy_of(length, copies)) }
+    for at, length in source.runs_of(part) {
+      invariant @drafts.size == from + at and @drafted.lengths[from..] == lengths_of(value)[..at]
+
+      @push(copy_of(length, copies))
+    }
+
     copies[part] = @finish(from, copy_of(source.width(part), copies))
   }
 
   copy_of(n, copies)
+}
+
+spec fn are_copies(copies: Map<Natural, Natural>, source: Values, target: Values) -> Bool {
+  every n: Natural {
+    if copies.get(n) is some(made) { 0 <= source.of(n) and source.of(n) == target.of(made) }
+  }
 }
 
 fn copy_of(n: Natural, copies: Map<Natural, Natural>) -> Natural {
@@ -155,9 +316,16 @@ fn copy_of(n: Natural, copies: Map<Natural, Natural>) -> Natural {
 
 // Returns the stored numbers that `n` needs, including itself, oldest first.
 fn Store.stored_parts(self, n: Natural) -> List<Natural> {
+  proved require @holds(n)
+  claim every part in result { @holds(part) }
+
   var found = Set<Natural>(), pending: List<Natural> = [n]
   while pending.pop() is some(part) {
+    invariant every other in pending { @holds(other) }
+    invariant every other in found { @holds(other) }
+
     if part.is_word() or found.has(part) { continue }
+    proof spelling.lengths_fit_width(@value(part))
     found.add(part)
     pending.push(@width(part))
     pending.append(@runs_of(part).filter(length => not length.is_word()))
@@ -166,65 +334,111 @@ fn Store.stored_parts(self, n: Natural) -> List<Natural> {
   found.keys().sorted_by(part => @entry(part).start)
 }
 
-fn Store.hash_runs(self, lengths: [Natural]) -> u64 {
-  var hash: u64 = 0x243f_6a88_85a3_08d3
-  for length in lengths { hash = mix(hash ^ @hash(length)) }
-
-  // Without a last round, a length would cancel any runs below it that were the same as its own.
-  mix(~hash)
-}
-
-fn mix(bits: u64) -> u64 {
-  product = bits *% 0x9e37_79b9_7f4a_7c15
-  product ^ (product >> 32)
-}
-
-fn Store.find(self, lengths: [Natural], hash: u64) -> Natural? {
-  var slot = @index.first(hash)
-  while slot != no_slot {
-    if @index.hash(slot) == hash and @runs_of(in_slot(slot)) == lengths { return in_slot(slot) }
-    slot = @index.next(slot)
-  }
-
-  none
-}
-
 // Runs `make`, and frees all that it made except what its result needs. If it fails, the store is
 // left with just what it had before.
-pub fn Store.scoped(edit self, make: fn(edit Store) -> Natural fails OverBudget) -> Natural {
+pub inline fn Store.scoped(edit self, make: fn(edit Store) -> Natural fails OverBudget) -> Natural {
   before = Checkpoint { age: @arena.by_age.size, draft_count: @drafts.size, lent: @lent }
   made = make(edit self) catch failure {
-    @roll_back(before, kept: [])
+    @roll_back(before, kept: [], earlier: proof_only(old self))
     fail failure
   }
 
-  @roll_back(before, kept: [made])
+  @roll_back(before, kept: [made], earlier: proof_only(old self))
   made
 }
 
 data Checkpoint { age: Size, draft_count: Size, lent: Size }
 
-fn Store.roll_back(edit self, to: Checkpoint, kept: [Natural]) {
+// `earlier` is the store as it was at the checkpoint.
+fn Store.roll_back(edit self, to: Checkpoint, kept: [Natural], earlier: ProofOnly<Store>) {
   require to.lent <= @lent
+  claim @lent == to.lent and @arena.runs.size <= old @arena.runs.size
+  claim every n in kept {
+    if (old self).holds(n) { @value(n) == (old self).value(n) }
+  }
+
+  claim if (old self).follows(earlier, false)
+      and to.age == earlier.arena.by_age.size
+      and to.draft_count == earlier.drafts.size {
+    @follows(earlier, true)
+      and if kept.is_empty() and to.draft_count == 0 { @arena.runs.size == earlier.arena.runs.size }
+  }
 
   @lent = to.lent
-  @drafts.truncate(to.draft_count)
+  @drop_drafts(to.draft_count)
   @keep_only(kept, from_age: to.age)
+  proof if (old self).extends(earlier) and to.age == earlier.arena.by_age.size {
+    older_numbers_survive(earlier, old self, self)
+  }
 }
 
 // Frees the numbers that neither `roots` nor the drafts need, apart from the oldest `from_age`. The
 // others stay in their slots, and their runs are moved down to close the gaps.
 pub fn Store.keep_only(edit self, roots: [Natural], from_age: Size = 0) {
+  claim every root in roots { @value(root) == (old self).value(root) }
+  claim @is_part_of(old self) and @arena.runs.size <= old @arena.runs.size
+  claim if roots.is_empty() and @drafts.is_empty() { @arena.by_age.size <= from_age }
+  claim every earlier: Arena {
+    if (old @arena).extends(earlier) and earlier.by_age.size == from_age { @arena.extends(earlier) }
+  }
+
   if from_age >= @arena.by_age.size { return }
 
   @marks.grow_to(@arena.entries.size, false)
   mark_needed(@arena, edit @marks, roots, @drafts, from_age)
-  for age in from_age..@arena.by_age.size {
-    slot = @arena.by_age[age]
-    if @marks[slot] { continue }
-    @index.remove(slot)
-    @neighbors.forget(slot)
-  }
-
+  forget_unmarked(@arena, @marks, from_age, edit @index, edit @neighbors)
   @arena.sweep(@marks, from_age)
+  @values = proof_only(still_in(@arena, @values))
+  proof sweeping_keeps_spellings(old self, @arena, @marks, from_age)
+}
+
+// It has no number that `whole` doesn't have, with the same value and stamp.
+pub spec fn Store.is_part_of(self, whole: Store) -> Bool {
+  @arena.last_serial == whole.arena.last_serial and every n: Natural {
+    if @holds(n) {
+      @value(n) == whole.value(n) and @stamp_of(n) == whole.stamp_of(n)
+    }
+  }
+}
+
+fn forget_unmarked(
+  arena: Arena,
+  is_marked: [Bool],
+  from_age: Size,
+  edit index: Index,
+  edit neighbors: Neighbors,
+) {
+  require from_age <= arena.by_age.size
+  claim have_forgotten(
+    arena,
+    is_marked,
+    from_age,
+    arena.by_age.size,
+    old index,
+    index,
+    old neighbors,
+    neighbors,
+  )
+
+  for age in from_age..arena.by_age.size {
+    invariant have_forgotten(
+      arena,
+      is_marked,
+      from_age,
+      age,
+      old index,
+      index,
+      old neighbors,
+      neighbors,
+    )
+
+    slot = arena.by_age[age]
+    prove every other: Int {
+      (arena.has(other) and arena.age(other) == age) == (other == slot)
+    }
+
+    if is_marked[slot] { continue }
+    index.remove(slot)
+    neighbors.forget(slot)
+  }
 }
