@@ -2,6 +2,10 @@
 
 pub type Operation = add | subtract
 
+pub spec fn Operation.of(self, a: Int, b: Int) -> Int {
+  if self == :add { a + b } else { a - b }
+}
+
 // In a difference, the carry is what's borrowed.
 pub data Column { digit: Bool, carry: Bool }
 

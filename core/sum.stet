@@ -318,8 +318,8 @@ fn Adder.cross_twins(
   stretch = @combine(edit store, :subtract, end, start)
   @cross(edit store, edit out, long_digit, other_digit, stretch)
   out.wider = long.number
-  long.runs.skip(count)
-  other.runs.skip(shared)
+  long.runs.skip(store, count)
+  other.runs.skip(store, shared)
 }
 
 // Returns the total length of a stored number's lowest `count` runs, working from the nearer end.
