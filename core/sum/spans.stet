@@ -1,0 +1,57 @@
+// Arithmetic on the lengths of runs.
+
+part of sum
+
+// A length of `base + offset`. When a giant run meets many short ones, only the offset changes, so
+// no giant number is made for each of them. A word has no offset.
+data Span { base: Natural, offset: Int = 0 }
+
+// A stored base is over twice this, so its span is longer than any short one, whatever its offset.
+const max_offset = 1 << 61
+
+const no_span = Span { base: zero }
+const one_bit = Span { base: one }
+
+fn Span.is_short(self) -> Bool { @base.bits <= max_offset }
+
+inline fn Adder.is_shorter(edit self, edit store: Store, a: Span, b: Span) -> Bool {
+  if a.is_short() or b.is_short() { return a.base.bits < b.base.bits }
+
+  a_length = @settle(edit store, a)
+  b_length = @settle(edit store, b)
+  @is_less(edit store, a_length, b_length)
+}
+
+inline fn Adder.combine(
+  edit self,
+  edit store: Store,
+  operation: Operation,
+  a: Span,
+  b: Span,
+) -> Span {
+  moved = match operation {
+    :add if a.is_short() => b.moved_by(Int(a.base.bits))
+    :add if b.is_short() => a.moved_by(Int(b.base.bits))
+    :subtract if a == b => some(no_span)
+    :subtract if b.is_short() => a.moved_by(-Int(b.base.bits))
+    else => none
+  }
+
+  if moved is some(span) { return span }
+  problem = Problem { operation, a: @settle(edit store, a), b: @settle(edit store, b) }
+  Span { base: @answer(edit store, problem) }
+}
+
+// Returns none if the change can't be kept in the offset.
+fn Span.moved_by(self, change: Int) -> Span? {
+  offset = @offset + change
+  if @base.is_word() or offset.abs() > max_offset { none } else { Span { base: @base, offset } }
+}
+
+// Returns a span's length as one number.
+inline fn Adder.settle(edit self, edit store: Store, span: Span) -> Natural {
+  if span.offset == 0 { return span.base }
+
+  operation: Operation = if span.offset > 0 { :add } else { :subtract }
+  @answer(edit store, Problem { operation, a: span.base, b: word(u64(span.offset.abs())) })
+}
