@@ -18,6 +18,13 @@ pub fn is_flat(store: Store, n: Natural) -> Bool {
   store.width(n).bits <= max_width
 }
 
+// Both are flat, and there's room for as many runs as their sum or difference could have.
+pub spec fn has_room(a: Int, b: Int, room: Int) -> Bool {
+  max(width_of(a), width_of(b)) <= max_width and room >= most_runs(a, b)
+}
+
+spec fn most_runs(a: Int, b: Int) -> Int { 2 * (lengths_of(a).size + lengths_of(b).size + 1) }
+
 // An operand, with the digit of its current run and the position where that ends.
 type Operand { runs: Runs, digit: Bool = false, end: Int = 0 }
 
@@ -113,7 +120,7 @@ const batch_size = 64
 pub fn carry_across(edit store: Store, operation: Operation, a: Natural, b: Natural) -> Natural {
   spec x = (old store).value(a)
   spec y = (old store).value(b)
-  spec max_runs = 2 * (lengths_of(x).size + lengths_of(y).size + 1)
+  spec max_runs = most_runs(x, y)
 
   require is_flat(store, a), is_flat(store, b)
   proved require x >= 0 and y >= 0
@@ -145,8 +152,7 @@ fn Sweep.new(store: Store, operation: Operation, x: Natural, y: Natural) -> Swee
   proved require store.holds(x) and store.holds(y) and is_flat(store, x) and is_flat(store, y)
   claim result.is_right(store) and result.ended.lengths.is_empty()
   claim result.answer() == operation.of(store.value(x), store.value(y))
-  claim result.max_runs()
-    <= 2 * (lengths_of(store.value(x)).size + lengths_of(store.value(y)).size + 1)
+  claim result.max_runs() <= most_runs(store.value(x), store.value(y))
 
   var a = Operand { runs: Runs(store, x) }, b = Operand { runs: Runs(store, y) }
   a.advance(store)

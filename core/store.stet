@@ -66,14 +66,14 @@ pub spec fn Store.extends(self, earlier: Store) -> Bool {
   @arena.extends(earlier.arena) and @values.extends(earlier.values)
 }
 
+// It has all of `earlier`'s numbers and drafts.
+pub spec fn Store.builds_on(self, earlier: Store) -> Bool {
+  @extends(earlier) and earlier.drafted.lengths.is_prefix_of(@drafted.lengths)
+}
+
 // What every operation promises. It only adds to the store, and leaves drafts only if it fails.
 pub spec fn Store.follows(self, earlier: Store, has_succeeded: Bool) -> Bool {
-  @extends(earlier)
-    and if has_succeeded {
-      @drafted == earlier.drafted
-    } else {
-      earlier.drafted.lengths.is_prefix_of(@drafted.lengths)
-    }
+  @builds_on(earlier) and if has_succeeded { @drafted == earlier.drafted }
 }
 
 pub fn Store.entry(self, n: Natural) -> read Entry { @arena.entries[n.slot()] }
@@ -357,7 +357,7 @@ fn Store.roll_back(edit self, to: Checkpoint, kept: [Natural], earlier: ProofOnl
     if (old self).holds(n) { @value(n) == (old self).value(n) }
   }
 
-  claim if (old self).follows(earlier, false)
+  claim if (old self).builds_on(earlier)
       and to.age == earlier.arena.by_age.size
       and to.draft_count == earlier.drafts.size {
     @follows(earlier, true)

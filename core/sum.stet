@@ -8,23 +8,65 @@ part sum/spans, sum/stretches, sum/shortcuts
 import ./column { Operation, column, passes_carry }
 import ./flat_sum { is_flat }
 import ./natural { Natural, max_word, one, word, zero }
-import ./order { compare, deciding_pair }
+import ./order { are_ordered, compare, deciding_pair }
 import ./runs { Runs }
-import ./store { Store }
+import ./spelling { Bits, lengths_of, low_runs, no_runs_or_all, one_more_run, spelled, width_of }
+import ./store { Store, one_form }
+import ./values { Values }
 
 pub fn add(edit store: Store, a: Natural, b: Natural) -> Natural {
+  proved require store.holds(a) and store.holds(b)
+  claim store.follows(old store, succeeds)
+  claim if succeeds {
+    store.holds(result) and store.value(result) == store.value(a) + store.value(b)
+  }
+
+  claim if is_sure_to_fit(:add, (old store).value(a), (old store).value(b), (old store).room()) {
+    succeeds
+  }
+
   solve(edit store, Problem { operation: :add, a, b })
 }
 
 // `a` mustn't be less than `b`.
 pub fn subtract(edit store: Store, a: Natural, b: Natural) -> Natural {
+  proved require store.holds(a) and store.holds(b)
+  claim store.follows(old store, succeeds)
+  claim if succeeds {
+    store.holds(result) and store.value(result) == store.value(a) - store.value(b)
+  }
+
+  claim if is_sure_to_fit(
+    :subtract,
+    (old store).value(a),
+    (old store).value(b),
+    (old store).room(),
+  ) {
+    succeeds
+  }
+
   solve(edit store, Problem { operation: :subtract, a, b })
+}
+
+// The operands and the answer are all words, or the operands are flat and there's room to spare.
+pub spec fn is_sure_to_fit(operation: Operation, a: Int, b: Int, room: Int) -> Bool {
+  max(max(a, b), operation.of(a, b)) <= max_word or flat_sum.has_room(a, b, room)
 }
 
 data Problem { operation: Operation, a: Natural, b: Natural }
 
+spec fn Problem.is_in(self, values: Values) -> Bool { values.of(@a) >= 0 and values.of(@b) >= 0 }
+
+spec fn Problem.has_answer(self, values: Values, n: Natural) -> Bool {
+  values.of(n) >= 0 and values.of(n) == @operation.of(values.of(@a), values.of(@b))
+}
+
 // Returns the answer if it can be had without looking at any runs.
-inline fn Problem.quick_answer(self) -> Natural? {
+inline fn Problem.quick_answer(self, _store: Store) -> Natural? {
+  proved require @is_in(_store.values)
+  claim if result is some(n) { @has_answer(_store.values, n) }
+
+  prove _store.holds(@a) and _store.holds(@b)
   if @b == zero { return @a }
 
   match @operation {
@@ -39,11 +81,25 @@ inline fn Problem.quick_answer(self) -> Natural? {
 fn Problem.is_flat(self, store: Store) -> Bool { is_flat(store, @a) and is_flat(store, @b) }
 
 fn Problem.flat_answer(self, edit store: Store) -> Natural {
+  proved require @is_in(store.values)
+
   flat_sum.carry_across(edit store, @operation, @a, @b)
 }
 
 inline fn solve(edit store: Store, problem: Problem) -> Natural {
-  if problem.quick_answer() is some(answer) { return answer }
+  proved require problem.is_in(store.values)
+  claim store.follows(old store, succeeds)
+  claim if succeeds { problem.has_answer(store.values, result) }
+  claim if is_sure_to_fit(
+    problem.operation,
+    (old store).value(problem.a),
+    (old store).value(problem.b),
+    (old store).room(),
+  ) {
+    succeeds
+  }
+
+  if problem.quick_answer(store) is some(answer) { return answer }
   if problem.is_flat(store) { return problem.flat_answer(edit store) }
 
   store.scoped((edit inner) => {
@@ -62,37 +118,86 @@ type Adder {
   orders: Map<(Natural, Natural), Bool> = Map(),
 
   depth: Size = 0,
+  postponed: List<Problem> = [],  // Each is needed by the one before it.
+}
+
+// All that it remembers is true.
+spec fn Adder.is_right(self, values: Values) -> Bool {
+  are_right(@answers, @orders, @postponed, values)
+}
+
+spec fn are_right(
+  answers: Map<Problem, Natural>,
+  orders: Map<(Natural, Natural), Bool>,
+  postponed: [Problem],
+  values: Values,
+) -> Bool {
+  opaque
+
+  (every problem: Problem {
+    if answers.get(problem) is some(n) { problem.is_in(values) and problem.has_answer(values, n) }
+  })
+    and (every pair: (Natural, Natural) {
+      if orders.get(pair) is some(is_less) { are_ordered(values, pair.0, pair.1, is_less) }
+    })
+    and every problem in postponed { problem.is_in(values) }
+}
+
+proof fn tables_stay_right(
+  answers: Map<Problem, Natural>,
+  orders: Map<(Natural, Natural), Bool>,
+  postponed: [Problem],
+  later: Values,
+  earlier: Values,
+) {
+  about are_right(answers, orders, postponed, earlier), later.extends(earlier)
+  claim if are_right(answers, orders, postponed, earlier) and later.extends(earlier) {
+    are_right(answers, orders, postponed, later)
+  }
 }
 
 // A tower can be taller than the stack is deep. So a problem at this depth is postponed: the calls
 // above it are abandoned, it's solved by itself, and they're run again and find its answer.
 const max_nesting = 64
 
-data Postponed { problem: Problem }
+data Postponed {}
 
 fn Adder.solve(edit self, edit store: Store, goal: Problem) -> Natural {
+  proved require @is_right(store.values) and goal.is_in(store.values)
+  claim @is_right(store.values) and store.follows(old store, succeeds)
+  claim if succeeds { goal.has_answer(store.values, result) }
+
   draft_count = store.drafts.size
-  var current = goal, waiting = List<Problem>()
   loop {
+    invariant @is_right(store.values) and store.follows(old store, true)
+
     @depth = 0
-    found = @work_out(edit store, current) catch Postponed(deeper) {
+    postponed = @postponed.last()
+    current = postponed else goal
+    found = @work_out(edit store, current) catch Postponed(_) {
       store.drop_drafts(draft_count)
-      waiting.push(replace(edit current, deeper.problem))
       continue
     }
 
-    next = waiting.pop() else return found
+    if postponed is none { return found }
+    _ = @postponed.pop()
     @remember(edit store, current, found)
-    current = copy next
   }
 }
 
 // allow(may-not-terminate): the depth stops at `max_nesting`.
 fn Adder.answer(edit self, edit store: Store, problem: Problem) -> Natural {
-  if problem.quick_answer() is some(answer) { return answer }
+  proved require @is_right(store.values) and problem.is_in(store.values)
+  claim @is_right(store.values) and store.follows(old store, succeeds)
+  claim if succeeds { problem.has_answer(store.values, result) }
+
+  if problem.quick_answer(store) is some(answer) { return answer }
   if problem.is_flat(store) { return problem.flat_answer(edit store) }
   if @answers.get(problem) is some(answer) { return answer }
-  if @depth == max_nesting { fail Postponed { problem } }
+  if @depth == max_nesting {
+    @postponed.push(problem)
+    fail Postponed {}
+  }
 
   @depth += 1
   found = @work_out(edit store, problem)
@@ -104,8 +209,17 @@ fn Adder.answer(edit self, edit store: Store, problem: Problem) -> Natural {
 // Adding or subtracting 1 can ripple through every level of a tower, and each new level needs that
 // done for its width. So these answers outlive the Adder, or building a tower would be quadratic.
 fn Adder.work_out(edit self, edit store: Store, problem: Problem) -> Natural {
+  proved require @is_right(store.values) and problem.is_in(store.values)
+  claim @is_right(store.values) and store.follows(old store, succeeds)
+  claim if succeeds { problem.has_answer(store.values, result) }
+
   is_add = problem.operation == :add
-  (n, change) = if problem.a == one { (problem.b, problem.a) } else { (problem.a, problem.b) }
+  (n, change) = if is_add and problem.a == one {
+    (problem.b, problem.a)
+  } else {
+    (problem.a, problem.b)
+  }
+
   if change != one { return @carry_across(edit store, problem) }
   if store.neighbor(n, is_upper: is_add) is some(known) { return known }
 
@@ -115,6 +229,10 @@ fn Adder.work_out(edit self, edit store: Store, problem: Problem) -> Natural {
 }
 
 fn Adder.remember(edit self, edit store: Store, problem: Problem, answer: Natural) {
+  proved require @is_right(store.values) and problem.is_in(store.values)
+  proved require problem.has_answer(store.values, answer)
+  claim @is_right(store.values)
+
   store.lend_node()
   @answers[problem] = answer
 }
@@ -124,10 +242,21 @@ const levels_per_order = 16
 
 // Comparing two towers afresh at each of their levels would take time quadratic in their height.
 fn Adder.is_less(edit self, edit store: Store, a: Natural, b: Natural) -> Bool {
-  if a == b { return false }
+  proved require @is_right(store.values) and store.holds(a) and store.holds(b)
+  claim @is_right(store.values)
+  claim if succeeds { result == (store.value(a) < store.value(b)) }
 
+  if a == b { return false }
+  proof one_form(store, a, b)
+
+  spec answer = store.value(a) < store.value(b)
   var pair = (a, b), levels = 0, landmarks = List<(Natural, Natural)>()
   while not pair.0.is_word() and not pair.1.is_word() and not @orders.has(pair) {
+    invariant are_ordered(store.values, pair.0, pair.1, answer)
+    invariant every landmark in landmarks {
+      are_ordered(store.values, landmark.0, landmark.1, answer)
+    }
+
     levels += 1
     if levels % levels_per_order == 0 { landmarks.push(pair) }
     pair = deciding_pair(store, pair.0, pair.1)
@@ -135,6 +264,8 @@ fn Adder.is_less(edit self, edit store: Store, a: Natural, b: Natural) -> Bool {
 
   is_less = @orders.get(pair) else (compare(store, pair.0, pair.1) < 0)
   for landmark in landmarks {
+    invariant @is_right(store.values)
+
     store.lend_node()
     @orders[landmark] = is_less
   }

@@ -14,6 +14,11 @@ fn Adder.look_ahead(
   edit a: Operand,
   edit b: Operand,
 ) {
+  proved require @is_right(store.values)
+  proved require out.lines_up(store, a, b) and out.adds_up(store, a, b)
+  claim @is_right(store.values) and store.builds_on(old store)
+  claim if succeeds { out.lines_up(store, a, b) and out.adds_up(store, a, b) }
+
   if a.number.is_word() or b.number.is_word() { return }
 
   if a.left != no_span and b.left == no_span {
@@ -29,6 +34,11 @@ fn Adder.look_ahead(
   }
 }
 
+spec fn Output.agrees(self, store: Store, long: Operand, other: Operand, is_a_long: Bool) -> Bool {
+  @lines_up(store, long, other)
+    and if is_a_long { @adds_up(store, long, other) } else { @adds_up(store, other, long) }
+}
+
 // Crosses runs of `other` that lie under the current run of `long`, and then cuts them all off it.
 fn Adder.cross_covered(
   edit self,
@@ -38,6 +48,11 @@ fn Adder.cross_covered(
   edit other: Operand,
   is_a_long: Bool,
 ) {
+  proved require @is_right(store.values) and out.agrees(store, long, other, is_a_long)
+  proved require long.left != no_span and other.left == no_span
+  claim @is_right(store.values) and store.builds_on(old store)
+  claim if succeeds { out.agrees(store, long, other, is_a_long) }
+
   long.giant_cuts += 1
   if other.runs.remaining() < min_covered_runs { return }
 
@@ -50,13 +65,53 @@ fn Adder.cross_covered(
   start = @position(edit store, other.number, passed)
   end = @combine(edit store, :add, start, long.left)
   (count, reached) = @runs_below(edit store, other, start, end)
-  for _ in 0..count {
-    digit = other.runs.next_is_ones()
-    (a, b) = if is_a_long { (long.digit, digit) } else { (digit, long.digit) }
-    @cross(edit store, edit out, a, b, Span { base: other.runs.next(store) })
+  @cross_runs(edit store, edit out, edit other.runs, count, long.digit, is_a_long)
+  long.left = @combine(edit store, :subtract, end, reached)
+  out.wider = other.number
+}
+
+// Crosses `count` runs of one operand, while the other's digit stays the same.
+fn Adder.cross_runs(
+  edit self,
+  edit store: Store,
+  edit out: Output,
+  edit runs: Runs,
+  count: Size,
+  long_digit: Bool,
+  is_a_long: Bool,
+) {
+  spec difference = (old out).surplus(old store, old runs, long_digit, is_a_long)
+
+  proved require @is_right(store.values) and out.is_level_with(store, runs)
+  claim @is_right(store.values) and store.builds_on(old store)
+  claim if succeeds {
+    out.is_level_with(store, runs) and runs.passed() == (old runs).passed() + count
   }
 
-  long.left = @combine(edit store, :subtract, end, reached)
+  claim if succeeds {
+    out.surplus(store, runs, long_digit, is_a_long) == difference
+  }
+
+  for _crossed in 0..count {
+    invariant @is_right(store.values) and store.builds_on(old store)
+    invariant out.is_level_with(store, runs) and runs.passed() == (old runs).passed() + _crossed
+    invariant out.surplus(store, runs, long_digit, is_a_long) == difference
+
+    digit = runs.next_is_ones()
+    (a, b) = if is_a_long { (long_digit, digit) } else { (digit, long_digit) }
+    @cross(edit store, edit out, a, b, Span { base: runs.next(store) })
+  }
+}
+
+spec fn Output.is_level_with(self, store: Store, runs: Runs) -> Bool {
+  @is_in(store) and runs.is_in(store) and @done(store).width == runs.done().width
+}
+
+// How much its total exceeds what it would be if all the long operand's digits were `long_digit`.
+spec fn Output.surplus(self, store: Store, runs: Runs, long_digit: Bool, is_a_long: Bool) -> Int {
+  long = Bits {}.with_run(long_digit, runs.done().width).value
+  other = runs.done().value
+  @total(store) - if is_a_long { @operation.of(long, other) } else { @operation.of(other, long) }
 }
 
 // Fewer runs than this are quicker to cut off one at a time.
@@ -74,11 +129,26 @@ fn Adder.runs_below(
   start: Span,
   limit: Span,
 ) -> (Size, Span) {
+  spec value = operand.runs.number.value
+  spec passed = operand.runs.passed()
+
+  proved require @is_right(store.values) and operand.is_in(store) and limit.is_in(store)
+  proved require start.measures(store, operand.runs.done().width)
+  claim @is_right(store.values) and store.follows(old store, succeeds)
+  claim if succeeds {
+    result.1.measures(store, low_runs(value, passed + result.0).width)
+  }
+
+  proof no_runs_or_all(value)
   width = Span { base: store.width(operand.number) }
   if not @is_shorter(edit store, limit, width) { return (operand.runs.remaining(), width) }
 
   var runs = operand.runs, end = start, count = 0, reached = start
   while runs.remaining() > 0 {
+    invariant @is_right(store.values) and store.follows(old store, true)
+    invariant runs.is_in(store) and end.measures(store, runs.done().width)
+    invariant reached.measures(store, low_runs(value, passed + count).width)
+
     length = Span { base: runs.next(store) }
     end = @combine(edit store, :add, end, length)
     if length.is_short() { continue }
@@ -100,6 +170,15 @@ fn Adder.cross_twins(
   edit long: Operand,
   edit other: Operand,
 ) {
+  proved require @is_right(store.values) and out.lines_up(store, long, other)
+  proved require long.left == no_span and other.left == no_span
+  claim @is_right(store.values) and store.builds_on(old store)
+  claim every is_a_long: Bool {
+    if succeeds and (old out).agrees(old store, old long, old other, is_a_long) {
+      out.agrees(store, long, other, is_a_long)
+    }
+  }
+
   long_digit = long.runs.next_is_ones()
   other_digit = other.runs.next_is_ones()
   if not passes_carry(out.operation, long_digit, other_digit) { return }
@@ -113,23 +192,68 @@ fn Adder.cross_twins(
   start = @position(edit store, long.number, passed)
   end = @position(edit store, long.number, passed + count)
   stretch = @combine(edit store, :subtract, end, start)
+  proof twin_runs(long.runs, other.runs, shared)
+  proof if count > shared { one_more_run(long.runs.number.value, passed + shared) }
   @cross(edit store, edit out, long_digit, other_digit, stretch)
   out.wider = long.number
   long.runs.skip(store, count)
   other.runs.skip(store, shared)
 }
 
+// Equal runs that start at the same column have the same bits, or else the opposite ones.
+proof fn twin_runs(a: Runs, b: Runs, count: Int) {
+  spec a_end = low_runs(a.number.value, a.passed() + count)
+  spec b_end = low_runs(b.number.value, b.passed() + count)
+  spec a_added = a_end.value - a.done().value
+  spec b_added = b_end.value - b.done().value
+
+  require 0 <= count <= min(a.remaining(), b.remaining())
+  require count == 0 or a.done().width == b.done().width
+  require every at in 0..count {
+    lengths_of(a.number.value)[a.passed() + at] == lengths_of(b.number.value)[b.passed() + at]
+  }
+
+  claim a_end.width - a.done().width == b_end.width - b.done().width
+    and a_end.width - a.done().width >= count
+  claim if a.next_is_ones() == b.next_is_ones() {
+    a_added == b_added
+  } else {
+    a_added + b_added == pow2(a_end.width) - pow2(a.done().width)
+  }
+
+  if count > 0 {
+    twin_runs(a, b, count - 1)
+    one_more_run(a.number.value, a.passed() + count - 1)
+    one_more_run(b.number.value, b.passed() + count - 1)
+  }
+}
+
 // Returns the total length of a stored number's lowest `count` runs, working from the nearer end.
 fn Adder.position(edit self, edit store: Store, n: Natural, count: Size) -> Span {
+  spec value = (old store).value(n)
+
+  proved require @is_right(store.values) and value >= 0 and count <= lengths_of(value).size
+  claim @is_right(store.values) and store.follows(old store, succeeds)
+  claim if succeeds { result.measures(store, low_runs(value, count).width) }
+
   run_count = store.runs_of(n).size
   var total = no_span
+  proof no_runs_or_all(value)
   if count <= run_count / 2 {
     for at in 0..count {
+      invariant @is_right(store.values) and store.follows(old store, true)
+      invariant total.measures(store, low_runs(value, at).width)
+
+      proof one_more_run(value, at)
       total = @combine(edit store, :add, total, Span { base: store.runs_of(n)[at] })
     }
   } else {
     total = Span { base: store.width(n) }
     for at in reverse count..run_count {
+      invariant @is_right(store.values) and store.follows(old store, true)
+      invariant total.measures(store, low_runs(value, at).width)
+
+      proof one_more_run(value, at)
       total = @combine(edit store, :subtract, total, Span { base: store.runs_of(n)[at] })
     }
   }

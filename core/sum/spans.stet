@@ -12,9 +12,25 @@ const max_offset = 1 << 61
 const no_span = Span { base: zero }
 const one_bit = Span { base: one }
 
+spec fn Span.value(self, store: Store) -> Int { store.value(@base) + @offset }
+
+spec fn Span.is_in(self, store: Store) -> Bool {
+  store.holds(@base)
+    and -max_offset <= @offset <= max_offset
+    and (@offset == 0 or not @base.is_word())
+}
+
+spec fn Span.measures(self, store: Store, length: Int) -> Bool {
+  @is_in(store) and @value(store) == length
+}
+
 fn Span.is_short(self) -> Bool { @base.bits <= max_offset }
 
 inline fn Adder.is_shorter(edit self, edit store: Store, a: Span, b: Span) -> Bool {
+  proved require @is_right(store.values) and a.is_in(store) and b.is_in(store)
+  claim @is_right(store.values) and store.follows(old store, succeeds)
+  claim if succeeds { result == (a.value(store) < b.value(store)) }
+
   if a.is_short() or b.is_short() { return a.base.bits < b.base.bits }
 
   a_length = @settle(edit store, a)
@@ -29,6 +45,12 @@ inline fn Adder.combine(
   a: Span,
   b: Span,
 ) -> Span {
+  proved require @is_right(store.values) and a.is_in(store) and b.is_in(store)
+  claim @is_right(store.values) and store.follows(old store, succeeds)
+  claim if succeeds {
+    result.measures(store, operation.of(a.value(store), b.value(store)))
+  }
+
   moved = match operation {
     :add if a.is_short() => b.moved_by(Int(a.base.bits))
     :add if b.is_short() => a.moved_by(Int(b.base.bits))
@@ -50,6 +72,10 @@ fn Span.moved_by(self, change: Int) -> Span? {
 
 // Returns a span's length as one number.
 inline fn Adder.settle(edit self, edit store: Store, span: Span) -> Natural {
+  proved require @is_right(store.values) and span.is_in(store)
+  claim @is_right(store.values) and store.follows(old store, succeeds)
+  claim if succeeds { store.value(result) == span.value(store) }
+
   if span.offset == 0 { return span.base }
 
   operation: Operation = if span.offset > 0 { :add } else { :subtract }

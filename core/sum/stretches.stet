@@ -12,13 +12,36 @@ type Operand {
 }
 
 fn Operand.new(store: Store, number: Natural) -> Operand {
+  proved require store.holds(number)
+
   Operand { number, runs: Runs(store, number) }
+}
+
+spec fn Operand.is_in(self, store: Store) -> Bool {
+  @runs.is_in(store) and @runs.number.value == store.value(@number) and @left.is_in(store)
+}
+
+// The bits that have been crossed.
+spec fn Operand.done(self, store: Store) -> Bits {
+  @runs.done().with_run(@digit, -@left.value(store))
+}
+
+// It has been crossed up to `position`, or it ended below that.
+spec fn Operand.is_at(self, store: Store, position: Int) -> Bool {
+  has_ended = @left == no_span and @runs.remaining() == 0
+  @is_in(store)
+    and if has_ended { @done(store).width <= position } else { @done(store).width == position }
 }
 
 // Returns how many runs of a stored number have been begun.
 fn Operand.passed(self, store: Store) -> Size { store.runs_of(@number).size - @runs.remaining() }
 
 inline fn Operand.refill(edit self, store: Store) {
+  proved require @is_in(store)
+  claim @is_in(store) and @done(store) == (old self).done(store)
+  claim (@left == no_span) == (old @left == no_span and (old @runs).remaining() == 0)
+  claim @left != no_span or @runs.remaining() == 0 and not @digit
+
   if @left != no_span { return }
   @digit = @runs.next_is_ones()
   @giant_cuts = 0
@@ -36,10 +59,56 @@ type Output {
   giant_joins: Size = 0,  // How many giant stretches have been joined to the highest run.
 }
 
+spec fn Output.is_in(self, store: Store) -> Bool {
+  @from <= store.drafts.size
+    and @length.is_in(store)
+    and @done(store).width >= 0
+    and if @length == no_span { @from == store.drafts.size and not @digit }
+}
+
+spec fn Output.done(self, store: Store) -> Bits {
+  ended_runs(store.drafted.lengths, @from, not @digit).with_run(@digit, @length.value(store))
+}
+
+spec fn ended_runs(drafted: [Int], from: Size, top_digit: Bool) -> Bits {
+  opaque
+
+  spelled(drafted[min(from, drafted.size)..], top_digit)
+}
+
+// The value of its bits, with the carry added or the borrow taken away.
+spec fn Output.total(self, store: Store) -> Int {
+  @operation.of(@done(store).value, if @carry { pow2(@done(store).width) } else { 0 })
+}
+
+// The result and both operands have got to the same column, which `wider` reaches.
+spec fn Output.lines_up(self, store: Store, a: Operand, b: Operand) -> Bool {
+  position = @done(store).width
+  widest = max(width_of(a.runs.number.value), width_of(b.runs.number.value))
+  @is_in(store)
+    and a.is_at(store, position)
+    and b.is_at(store, position)
+    and store.holds(@wider)
+    and position <= width_of(store.value(@wider)) <= widest
+}
+
+spec fn Output.adds_up(self, store: Store, a: Operand, b: Operand) -> Bool {
+  @total(store) == @operation.of(a.done(store).value, b.done(store).value)
+}
+
 fn Adder.carry_across(edit self, edit store: Store, problem: Problem) -> Natural {
+  proved require @is_right(store.values) and problem.is_in(store.values)
+  claim @is_right(store.values) and store.follows(old store, succeeds)
+  claim if succeeds { problem.has_answer(store.values, result) }
+
   var a = Operand(store, problem.a), b = Operand(store, problem.b)
   var out = Output { operation: problem.operation, from: store.drafts.size, wider: problem.a }
   loop {
+    invariant @is_right(store.values) and store.builds_on(old store)
+    invariant a.number == problem.a and b.number == problem.b
+    invariant out.operation == problem.operation and out.from == old store.drafts.size
+    invariant out.lines_up(store, a, b) and out.adds_up(store, a, b)
+
     a.refill(store)
     b.refill(store)
     if a.left == no_span and b.left == no_span { return @finish(edit store, edit out) }
@@ -60,6 +129,19 @@ inline fn Adder.cross(
   b: Bool,
   stretch: Span,
 ) {
+  spec start = Bits { width: (old out).done(old store).width }
+  spec a_bits = start.with_run(a, stretch.value(old store))
+  spec b_bits = start.with_run(b, stretch.value(old store))
+
+  proved require @is_right(store.values) and out.is_in(store)
+  proved require stretch.is_in(store) and stretch != no_span
+  claim @is_right(store.values) and store.builds_on(old store)
+  claim if succeeds { out.is_in(store) }
+  claim if succeeds { out.done(store).width == a_bits.width }
+  claim if succeeds {
+    out.total(store) == (old out).total(old store) + out.operation.of(a_bits.value, b_bits.value)
+  }
+
   first = column(out.operation, a, b, out.carry)
   later = column(out.operation, a, b, first.carry)
   var rest = stretch
@@ -69,11 +151,22 @@ inline fn Adder.cross(
   }
 
   @write(edit store, edit out, later.digit, rest)
+  prove pow2(start.width + 1) == 2 * pow2(start.width)
   out.carry = later.carry
 }
 
 // Returns the result, once all the columns have been crossed.
 fn Adder.finish(edit self, edit store: Store, edit out: Output) -> Natural {
+  spec lower_drafts = (old store.drafted.lengths)[..old out.from]
+
+  proved require @is_right(store.values) and out.is_in(store) and store.holds(out.wider)
+  proved require out.done(store).width == width_of(store.value(out.wider))
+  claim @is_right(store.values) and store.extends(old store)
+  claim if succeeds { store.drafted.lengths == lower_drafts } else { store.builds_on(old store) }
+  claim if succeeds {
+    store.holds(result) and store.value(result) == (old out).total(old store)
+  }
+
   var width = Span { base: store.width(out.wider) }
   if out.carry {
     if out.operation == :subtract { panic("a greater number was subtracted from a lesser") }
@@ -93,6 +186,14 @@ fn Adder.finish(edit self, edit store: Store, edit out: Output) -> Natural {
 // Takes the shorter of two runs off both, and returns its length. `no_span` stands for the endless
 // zeros above a number.
 inline fn Adder.cut_stretch(edit self, edit store: Store, edit a: Span, edit b: Span) -> Span {
+  proved require @is_right(store.values) and a.is_in(store) and b.is_in(store)
+  proved require a != no_span or b != no_span
+  claim @is_right(store.values) and store.follows(old store, succeeds)
+  claim if succeeds { result.is_in(store) and result != no_span }
+  claim if succeeds {
+    is_cut(store, old a, a, result) and is_cut(store, old b, b, result)
+  }
+
   if a == no_span { return replace(edit b, no_span) }
   if b == no_span { return replace(edit a, no_span) }
 
@@ -102,7 +203,22 @@ inline fn Adder.cut_stretch(edit self, edit store: Store, edit a: Span, edit b: 
   stretch
 }
 
+spec fn is_cut(store: Store, before: Span, after: Span, stretch: Span) -> Bool {
+  if before == no_span {
+    after == no_span
+  } else {
+    after.measures(store, before.value(store) - stretch.value(store))
+  }
+}
+
 inline fn Adder.write(edit self, edit store: Store, edit out: Output, digit: Bool, length: Span) {
+  proved require @is_right(store.values) and out.is_in(store) and length.is_in(store)
+  claim @is_right(store.values) and store.builds_on(old store)
+  claim if succeeds { out.is_in(store) }
+  claim if succeeds {
+    out.done(store) == (old out).done(old store).with_run(digit, length.value(store))
+  }
+
   if length == no_span { return }
 
   if digit == out.digit {
@@ -110,6 +226,8 @@ inline fn Adder.write(edit self, edit store: Store, edit out: Output, digit: Boo
     out.giant_joins += Int(not length.is_short())
   } else {
     if out.length != no_span { store.push(@settle(edit store, out.length)) }
-    out = Output { ..out, digit, length, giant_joins: 0 }
+    out.digit = digit
+    out.length = length
+    out.giant_joins = 0
   }
 }
