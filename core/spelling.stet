@@ -179,3 +179,47 @@ pub proof fn lengths_fit_width(n: Int) {
     low_runs_bounds(n, at + 1)
   }
 }
+
+// The number that has these bits, and `high` above them.
+pub spec fn Bits.under(self, high: Int) -> Int { @value + pow2(@width) * high }
+
+// What's left of a number when its lowest `count` runs are shifted away.
+pub spec fn high_runs(n: Int, count: Int) -> Int {
+  opaque
+
+  decreases max(lengths_of(n).size - count, 0)
+
+  lengths = lengths_of(n)
+  length = lengths.get(count) else return 0
+  Bits {}.with_run((lengths.size - count) % 2 == 1, length).under(high_runs(n, count + 1))
+}
+
+// Moving a run from the bottom of the high part to the top of the low part changes nothing.
+pub proof fn run_moves_down(low: Bits, n: Int, count: Int) {
+  spec lengths = lengths_of(n)
+  spec longer = low.with_run((lengths.size - count) % 2 == 1, lengths[count])
+
+  require low.width >= 0, 0 <= count < lengths.size
+
+  claim longer.under(high_runs(n, count + 1)) == low.under(high_runs(n, count))
+
+  one_more_run(n, count)
+  pow2_of_sum(low.width, lengths[count])
+  unfold high_runs(n, count)
+}
+
+pub proof fn low_and_high_runs(n: Int, count: Int) {
+  require n >= 0, 0 <= count <= lengths_of(n).size
+  decreases lengths_of(n).size - count
+  claim low_runs(n, count).under(high_runs(n, count)) == n
+
+  no_runs_or_all(n)
+  if count < lengths_of(n).size {
+    low_and_high_runs(n, count + 1)
+    one_more_run(n, count)
+    low_runs_bounds(n, count)
+    run_moves_down(low_runs(n, count), n, count)
+  } else {
+    unfold high_runs(n, count)
+  }
+}

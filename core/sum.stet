@@ -45,6 +45,8 @@ pub fn subtract(edit store: Store, a: Natural, b: Natural) -> Natural {
     succeeds
   }
 
+  claim if a.is_word() { store.room() == (old store).room() }
+
   solve(edit store, Problem { operation: :subtract, a, b })
 }
 
