@@ -3,14 +3,29 @@
 // A run of ones from bit `low` up to `high` is 2^high - 2^low, so its product with any number is
 // two shifts and a subtraction, however long it is.
 
+part product_proofs
+
+import big
 import ./binary
 import ./natural { Natural, max_word, one, word, zero }
 import ./runs { Runs }
 import ./shift
+import ./spelling { Bits, lengths_of, low_runs, width_of }
 import ./store { Store }
 import ./sum
+import ./values { Values }
 
 pub fn multiply(edit store: Store, a: Natural, b: Natural) -> Natural {
+  proved require store.holds(a) and store.holds(b)
+  claim store.follows(old store, succeeds)
+  claim if succeeds {
+    store.holds(result) and store.value(result) == (old store).value(a) * (old store).value(b)
+  }
+
+  claim if a.is_word() and b.is_word() and is_sure_to_fit(a.bits, b.bits, (old store).room()) {
+    succeeds
+  }
+
   if a == zero or b == zero { return zero }
   if a.is_word() and b.is_word() { return by_words(edit store, a.bits, b.bits) }
 
@@ -24,9 +39,14 @@ pub fn multiply(edit store: Store, a: Natural, b: Natural) -> Natural {
   if a_runs < b_runs { by_runs(edit store, b, a) } else { by_runs(edit store, a, b) }
 }
 
+// The product of two words is a word, or there's room for a run at each of its bits.
+pub spec fn is_sure_to_fit(a: Int, b: Int, room: Int) -> Bool { a * b <= max_word or room >= 128 }
+
 fn by_words(edit store: Store, a: u64, b: u64) -> Natural {
   low = a *% b
   high = a.mul_high(b)
+  prove a * b == low + high * (1 << 64)
+  proof two_limbs(low, high)
   if high == 0 and low <= max_word { word(low) } else { binary.from_limbs(edit store, [low, high]) }
 }
 
@@ -34,6 +54,11 @@ fn by_words(edit store: Store, a: u64, b: u64) -> Natural {
 fn by_limbs(edit store: Store, a: Natural, b: Natural, max_limbs: Size) -> Natural? {
   // The limbs of the operands and of their product all fit in what's left of the budget.
   proved require 2 * max_limbs <= store.room()
+  proved require store.holds(a) and store.holds(b)
+  claim store.follows(old store, succeeds)
+  claim if succeeds and result is some(n) {
+    store.holds(n) and store.value(n) == (old store).value(a) * (old store).value(b)
+  }
 
   // A width that isn't a word has bits that are too large for a Size.
   bits = try Size.of(i128(store.width(a).bits) + store.width(b).bits)
@@ -47,33 +72,88 @@ fn by_limbs(edit store: Store, a: Natural, b: Natural, max_limbs: Size) -> Natur
 data Block { zeros: Natural, ones: Natural }
 
 fn by_runs(edit store: Store, n: Natural, multiplier: Natural) -> Natural {
+  spec value = (old store).value(multiplier)
+
+  proved require store.holds(n) and value >= 0
+  claim store.follows(old store, succeeds)
+  claim if succeeds {
+    store.holds(result) and store.value(result) == (old store).value(n) * value
+  }
+
+  spec place = Place { multiplier: value, first: -(lengths_of(value).size % 2) }
   var runs = Runs(store, multiplier), blocks = List<Block>()
   while runs.remaining() > 0 {
+    invariant runs.is_in(store) and runs.number.value == value and place.has(store.values, blocks)
+    invariant runs.passed() == max(place.after(blocks.size).first, 0)
+
     zeros = if runs.next_is_ones() { zero } else { runs.next(store) }
     blocks.push(Block { zeros, ones: runs.next(store) })
   }
 
-  times_blocks(edit store, n, blocks)
+  proof spelling.no_runs_or_all(value)
+  prove place.below() == Bits {} and place.after(blocks.size).below().value == value
+  times_blocks(edit store, n, blocks, proof_only(place))
 }
 
 // Splitting in halves puts each partial product through a logarithmic number of sums, where a
 // running total would be copied once for every block.
 // allow(may-not-terminate): each call gets half of the blocks.
-fn times_blocks(edit store: Store, n: Natural, blocks: [Block]) -> Natural {
+fn times_blocks(
+  edit store: Store,
+  n: Natural,
+  blocks: [Block],
+  place: ProofOnly<Place>,
+) -> Natural {
+  spec value = (old store).value(n)
+
+  require not blocks.is_empty()
+  proved require value >= 0 and place.has(store.values, blocks)
+  claim store.follows(old store, succeeds)
+  claim if succeeds {
+    store.holds(result) and place.gives(blocks.size, value, store.value(result))
+  }
+
+  spec values = store.values
   store.scoped((edit inner) => {
-    if blocks is [block] {
-      return shift.left(edit inner, times_ones(edit inner, n, block.ones), block.zeros)
-    }
+    if blocks is [block] { return times_block(edit inner, n, block, place) }
 
     half = blocks.size / 2
-    low = times_blocks(edit inner, n, blocks[..half])
-    high = times_blocks(edit inner, n, blocks[half..])
-    low_width = total_width(edit inner, blocks[..half])
-    sum.add(edit inner, low, shift.left(edit inner, high, low_width))
+    proof halves_have_places(place, values, inner.values, blocks, half)
+    low = times_blocks(edit inner, n, blocks[..half], place)
+    proof halves_have_places(place, values, inner.values, blocks, half)
+    high = times_blocks(edit inner, n, blocks[half..], place_after(place, half))
+    low_width = total_width(edit inner, blocks[..half], place)
+    raised = shift.left(edit inner, high, low_width)
+    proof halves_add_up(place, half, blocks.size, value, inner.value(low), inner.value(high))
+    sum.add(edit inner, low, raised)
   })
 }
 
+fn times_block(edit store: Store, n: Natural, block: Block, place: ProofOnly<Place>) -> Natural {
+  spec value = (old store).value(n)
+
+  proved require value >= 0 and place.has(store.values, [block])
+  claim store.follows(old store, succeeds)
+  claim if succeeds {
+    store.holds(result) and place.gives(1, value, store.value(result))
+  }
+
+  proof block_has_its_lengths(place, store.values, block)
+  ones = times_ones(edit store, n, block.ones)
+  product = shift.left(edit store, ones, block.zeros)
+  proof one_block(place, value)
+  product
+}
+
 fn times_ones(edit store: Store, n: Natural, count: Natural) -> Natural {
+  spec value = (old store).value(n)
+
+  proved require value >= 0 and store.holds(count)
+  claim store.follows(old store, succeeds)
+  claim if succeeds {
+    store.holds(result) and store.value(result) == value * pow2((old store).value(count)) - value
+  }
+
   if count == one {
     n
   } else {
@@ -82,12 +162,24 @@ fn times_ones(edit store: Store, n: Natural, count: Natural) -> Natural {
 }
 
 // allow(may-not-terminate): each call gets half of the blocks.
-fn total_width(edit store: Store, blocks: [Block]) -> Natural {
+fn total_width(edit store: Store, blocks: [Block], place: ProofOnly<Place>) -> Natural {
+  require not blocks.is_empty()
+  proved require place.has(store.values, blocks)
+  claim store.follows(old store, succeeds)
+  claim if succeeds {
+    store.holds(result) and store.value(result) == place.width(blocks.size)
+  }
+
+  proof one_block(place, 0)
   if blocks is [block] { return sum.add(edit store, block.zeros, block.ones) }
 
+  spec values = store.values
   store.scoped((edit inner) => {
-    low = total_width(edit inner, blocks[..blocks.size / 2])
-    high = total_width(edit inner, blocks[blocks.size / 2..])
+    half = blocks.size / 2
+    proof halves_have_places(place, values, inner.values, blocks, half)
+    low = total_width(edit inner, blocks[..half], place)
+    proof halves_have_places(place, values, inner.values, blocks, half)
+    high = total_width(edit inner, blocks[half..], place_after(place, half))
     sum.add(edit inner, low, high)
   })
 }

@@ -1,0 +1,100 @@
+// Why a product's parts add up to the whole.
+
+part of product
+
+proof fn two_limbs(low: u64, high: u64) {
+  claim big.limbs_value([low, high]) == low + high * (1 << 64)
+}
+
+// Which of the multiplier's runs some blocks are. `first` is -1 for zeros that it lacks.
+spec data Place { multiplier: Int, first: Int }
+
+spec fn Place.after(self, block_count: Int) -> Place {
+  Place { ..self, first: @first + 2 * block_count }
+}
+
+fn place_after(place: ProofOnly<Place>, block_count: Int) -> ProofOnly<Place> {
+  proof_only(place.after(block_count))
+}
+
+spec fn Place.below(self) -> Bits { low_runs(@multiplier, @first) }
+
+spec fn Place.length(self, at: Int) -> Int { lengths_of(@multiplier).get(@first + at) else 0 }
+
+spec fn Place.has(self, values: Values, blocks: [Block]) -> Bool {
+  left = lengths_of(@multiplier).size - @first
+  @first >= -1 and left % 2 == 0 and 2 * blocks.size <= left and @has_lengths(values, blocks)
+}
+
+spec fn Place.has_lengths(self, values: Values, blocks: [Block]) -> Bool {
+  opaque
+
+  every at, block in blocks {
+    0 <= values.of(block.zeros)
+      and values.of(block.zeros) == @length(2 * at)
+      and 0 <= values.of(block.ones)
+      and values.of(block.ones) == @length(2 * at + 1)
+  }
+}
+
+proof fn halves_have_places(
+  place: Place,
+  values: Values,
+  later: Values,
+  blocks: [Block],
+  half: Size,
+) {
+  require place.has(values, blocks), later.extends(values), half <= blocks.size
+  claim place.has(later, blocks[..half]) and place.after(half).has(later, blocks[half..])
+}
+
+// `product` is `n` times the number that's spelled by the next `block_count` blocks.
+spec fn Place.gives(self, block_count: Int, n: Int, product: Int) -> Bool {
+  opaque
+
+  product * pow2(@below().width) == n * (@after(block_count).below().value - @below().value)
+}
+
+spec fn Place.width(self, block_count: Int) -> Int {
+  @after(block_count).below().width - @below().width
+}
+
+proof fn block_has_its_lengths(place: Place, values: Values, block: Block) {
+  require place.has(values, [block])
+  claim 0 <= place.length(0) and values.of(block.zeros) == place.length(0)
+  claim 0 <= place.length(1) and values.of(block.ones) == place.length(1)
+}
+
+proof fn one_block(place: Place, n: Int) {
+  spec left = lengths_of(place.multiplier).size - place.first
+
+  require place.first >= -1, left >= 2, left % 2 == 0
+
+  claim place.width(1) == place.length(0) + place.length(1)
+  claim place.gives(1, n, (n * pow2(place.length(1)) - n) * pow2(place.length(0)))
+
+  spelling.no_runs_or_all(place.multiplier)
+  spelling.one_more_run(place.multiplier, place.first + 1)
+  if place.first >= 0 {
+    spelling.one_more_run(place.multiplier, place.first)
+    spelling.low_runs_bounds(place.multiplier, place.first)
+  } else {
+    unfold low_runs(place.multiplier, place.first)
+  }
+
+  prove place.after(1).below()
+    == place.below().with_run(false, place.length(0)).with_run(true, place.length(1))
+  pow2_of_sum(place.below().width, place.length(0))
+  pow2_of_sum(place.below().width + place.length(0), place.length(1))
+}
+
+proof fn halves_add_up(place: Place, half: Int, count: Int, n: Int, low: Int, high: Int) {
+  require place.gives(half, n, low), place.after(half).gives(count - half, n, high)
+  claim if place.width(half) >= 0 { place.gives(count, n, low + high * pow2(place.width(half))) }
+
+  if 0 < place.first <= lengths_of(place.multiplier).size {
+    spelling.low_runs_bounds(place.multiplier, place.first)
+  }
+
+  if place.width(half) >= 0 { pow2_of_sum(place.below().width, place.width(half)) }
+}
