@@ -5,6 +5,7 @@
 
 import ./binary
 import ./natural { Natural, max_word, one, word, zero }
+import ./spelling { lengths_of, low_runs, width_of }
 import ./store { OverBudget, Store }
 import ./sum
 
@@ -22,8 +23,16 @@ pub fn text(
   decimal_bits: Size,
   max_size: Size,
 ) -> Text {
-  claim if succeeds { result.size <= max_size }
+  spec value = store.value(n)
+  spec digits = signed_decimal(if is_negative { -value } else { value })
 
+  proved require value >= Int(is_negative)
+  claim if succeeds { result.size <= max_size }
+  claim if value <= max_word or width_of(value) <= decimal_bits {
+    if digits.size <= max_size { succeeds and result == digits } else { fails }
+  }
+
+  proof digits_hold_under_four_bits(value)
   sign = if is_negative { "-" } else { "" }
   printed = if n.is_word() {
     "{sign}{n.bits}"
@@ -41,14 +50,30 @@ pub fn text(
   printed
 }
 
+proof fn digits_hold_under_four_bits(n: Int) {
+  require n >= 0
+  decreases n
+  claim n < pow2(4 * decimal(n).size)
+  claim width_of(n) <= 4 * decimal(n).size by { spelling.width_is_at_most(n, 4 * decimal(n).size) }
+
+  if n >= 10 {
+    digits_hold_under_four_bits(n / 10)
+    pow2_of_sum(4 * decimal(n / 10).size, 4)
+  }
+}
+
 // The exponents have to be worked out, since only lengths are stored. That's done in a scratch
 // store, so that a number can be printed even when its own store is full.
 fn expression(store: Store, is_negative: Bool, n: Natural, max_size: Size) -> Text {
+  proved require store.value(n) > 0
+
   var scratch = Store.new(max_nodes: 1 << 56), out = ""
 
   // Each sum here is an exponent in the one before it. A tower may be too tall for recursion.
   var open: List<Terms> = [Terms(scratch.copy_from(store, n), is_negative)]
   while not open.is_empty() {
+    invariant every terms in open { terms.is_in(scratch) }
+
     if out.size > max_size { fail TooLong { max_size } }
 
     edit terms = open[open.size - 1]
@@ -110,25 +135,105 @@ type Terms {
 
 fn Terms.new(number: Natural, is_negative: Bool) -> Terms { Terms { number, is_negative } }
 
+spec fn Terms.is_in(self, store: Store) -> Bool {
+  n = store.value(@number)
+  n > 0
+    and store.holds(@exponent)
+    and @passed <= count_of_ends(n)
+    and if @passed > 0 { store.value(@exponent) == end_position(n, @passed - 1) }
+}
+
+// What the terms that are still to come add up to.
+spec fn Terms.rest(self, store: Store) -> Int {
+  left = ends_from(store.value(@number), @passed)
+  if @is_negative { -left } else { left }
+}
+
+spec fn count_of_ends(n: Int) -> Int { lengths_of(n).size + lengths_of(n).size % 2 }
+
+// Ends are numbered from the top.
+spec fn end_position(n: Int, end: Int) -> Int { low_runs(n, lengths_of(n).size - end).width }
+
+// The sum of the signed powers of two at this end and at those below it.
+spec fn ends_from(n: Int, end: Int) -> Int {
+  opaque
+
+  claim if n >= 0 and end == 0 { result == n } by { spelling.no_runs_or_all(n) }
+  claim if n >= 0 and end == count_of_ends(n) { result == 0 } by { spelling.no_runs_or_all(n) }
+
+  low = low_runs(n, lengths_of(n).size - end)
+  if end % 2 == 0 { low.value } else { low.value - pow2(low.width) }
+}
+
+proof fn one_more_end(n: Int, end: Int) {
+  spec at = lengths_of(n).size - end
+  spec power = pow2(end_position(n, end))
+
+  require n > 0, 0 <= end < count_of_ends(n)
+
+  claim end_position(n, end) >= 0
+  claim ends_from(n, end) - ends_from(n, end + 1) == if end % 2 == 0 { power } else { -power }
+  claim if end > 0 {
+    0 < lengths_of(n)[at] and lengths_of(n)[at] == end_position(n, end - 1) - end_position(n, end)
+  }
+
+  spelling.no_runs_or_all(n)
+  spelling.low_runs_bounds(n, at)
+  if at > 0 { spelling.one_more_run(n, at - 1) }
+  if end > 0 { spelling.one_more_run(n, at) }
+}
+
 fn Terms.next(edit self, edit store: Store) -> Term? {
+  spec n = (old store).value(old @number)
+
+  proved require @is_in(store)
+  claim store.follows(old store, succeeds) and if succeeds { @is_in(store) }
+
+  // Each term comes off what's left of the number, and they only end when nothing is left.
+  claim if succeeds {
+    if result is some(term) {
+      store.holds(term.exponent)
+        and (old self).rest(store) - @rest(store)
+          == term.coefficient * pow2(store.value(term.exponent))
+    } else {
+      (old self).rest(store) == 0
+    }
+  }
+
   end_count = store.runs_of(@number).size.round_up(2)  // There are two for each run of ones.
   if @passed == end_count { return none }
 
+  proof one_more_end(n, @passed)
   top = @next_end(edit store)
   var coefficient = i128(@pass_end()), bits: u64 = 0
   while @passed < end_count {
+    invariant 0 < @passed <= end_count and store.value(top) - bits == end_position(n, @passed - 1)
+    invariant (old self).rest(store) - @rest(store)
+      == coefficient * pow2(end_position(n, @passed - 1))
+
     run = @run_above_next_end(store)
     if not is_gathered(run, top, bits) { break }
+    proof one_more_end(n, @passed)
+    proof lowering_an_exponent(coefficient, end_position(n, @passed), run.bits)
     coefficient = coefficient * (i128(1) << run.bits) + @pass_end()
     bits += run.bits
   }
 
   @exponent = sum.subtract(edit store, top, word(bits))
   if @passed == end_count and is_gathered(@exponent, top, bits) {
+    proof lowering_an_exponent(coefficient, 0, @exponent.bits)
     return Term { coefficient: coefficient * (i128(1) << @exponent.bits), exponent: zero }
   }
 
   Term { coefficient, exponent: @exponent }
+}
+
+proof fn lowering_an_exponent(coefficient: Int, exponent: Int, bits: Int) {
+  require exponent >= 0, bits >= 0
+  claim coefficient * pow2(exponent + bits) == coefficient * (1 << bits) * pow2(exponent)
+
+  pow2_of_sum(exponent, bits)
+  pow2_is_shift(bits)
 }
 
 // Says whether a run joins a coefficient that already covers `bits` bits down from `top`.
@@ -139,21 +244,38 @@ fn is_gathered(run: Natural, top: Natural, bits: u64) -> Bool {
 
 // Returns the position of the highest end that hasn't been passed.
 fn Terms.next_end(self, edit store: Store) -> Natural {
+  proved require @is_in(store) and @passed < count_of_ends(store.value(@number))
+  claim store.follows(old store, succeeds)
+  claim if succeeds {
+    store.value(result) == end_position(store.value(@number), @passed)
+  }
+
+  proof spelling.no_runs_or_all(store.value(@number))
   if @passed == 0 { return store.width(@number) }
 
   // Subtracting a giant run works down through a whole tower, so count from below if that's easy.
+  proof one_more_end(store.value(@number), @passed)
   run = @run_above_next_end(store)
-  runs = store.runs_of(@number)
-  if not run.is_word() and sum_as_word(runs[..runs.size - @passed]) is some(end) { return end }
+  if not run.is_word() and @next_end_as_word(store) is some(end) { return end }
   sum.subtract(edit store, @exponent, run)
 }
 
 // This goes downward, so that it stops at the nearest giant run and no run is visited twice.
-fn sum_as_word(lengths: [Natural]) -> Natural? {
+fn Terms.next_end_as_word(self, store: Store) -> Natural? {
+  spec n = store.value(@number)
+
+  proved require @is_in(store) and @passed < count_of_ends(n)
+  claim if result is some(end) { store.value(end) == end_position(n, @passed) }
+
+  proof spelling.no_runs_or_all(n)
+  runs = store.runs_of(@number)
   var total: u64 = 0
-  for length in reverse lengths {
-    if length.bits > max_word - total { return none }
-    total += length.bits
+  for at in reverse 0..runs.size - @passed {
+    invariant total == end_position(n, @passed) - low_runs(n, at).width
+
+    proof spelling.one_more_run(n, at)
+    if runs[at].bits > max_word - total { return none }
+    total += runs[at].bits
   }
 
   word(total)
