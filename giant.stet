@@ -7,13 +7,15 @@ pub module
 
 import big
 import ./core/binary
-import ./core/natural { Natural, one, word, zero }
+import ./core/exact { magnitude_of, product_fits, shift_fits, shifted, sum_fits, tower_of }
+import ./core/natural { Natural, max_word, word, zero }
 import ./core/order
 import ./core/printing
 import ./core/product
 import ./core/runs
 import ./core/shift
-import ./core/store { Stamp, Store }
+import ./core/spelling { lengths_of, width_of }
+import ./core/store { Stamp, Store, one_form }
 import ./core/sum
 
 pub type OverBudget = store.OverBudget
@@ -26,6 +28,7 @@ pub type Giant {
   magnitude: Natural,
   stamp: Stamp,  // This shows whether the magnitude's slot still holds the same number.
 } where not (is_negative and magnitude == zero)
+  claim if @magnitude.is_word() { @stamp == Stamp { hash: @magnitude.bits } }
 
 Giant is Equal
 
@@ -54,6 +57,85 @@ pub fn Giant.abs(self) -> Giant { Giant { ..self, is_negative: false } }
 // Holds numbers, each of them once, however many others have it as a run length. Passing it a
 // number that it doesn't have is a caller's mistake, and panics.
 pub type Pool { store: Store }
+  // Between calls, no scratch work takes any of the budget.
+  claim @store.drafts.is_empty() and @store.room() == @store.max_nodes - @store.arena.runs.size
+
+  // An operation leaves every number as it was, and if it fails, it leaves the same room too.
+  claim every pub method except [keep_only] { @keeps_all_of(old self) }
+  claim every pub method except [keep_only] {
+    if fails { @node_count() == (old self).node_count() }
+  }
+  claim every pub method { @max_nodes() == (old self).max_nodes() }
+
+  // A number that has been freed never comes back, whatever takes its place.
+  claim every pub method { @revives_nothing_of(old self) }
+
+// The exact integer that one of this pool's numbers stands for.
+pub spec fn Pool.value(self, n: Giant) -> Int {
+  magnitude = @store.value(n.magnitude)
+  if n.is_negative { -magnitude } else { magnitude }
+}
+
+// What `has` returns.
+pub spec fn Pool.contains(self, n: Giant) -> Bool {
+  @store.holds(n.magnitude) and n.stamp == @store.stamp_of(n.magnitude)
+}
+
+// The pool has `n`, and this is its value.
+pub spec fn Pool.holds(self, n: Giant, value: Int) -> Bool { @contains(n) and @value(n) == value }
+
+// The pool doesn't have `n`, and has already given out its serial.
+pub spec fn Pool.has_freed(self, n: Giant) -> Bool {
+  not @contains(n) and n.stamp.serial <= @store.arena.last_serial
+}
+
+pub spec fn Pool.keeps_all_of(self, earlier: Pool) -> Bool {
+  opaque
+
+  every n: Giant {
+    if earlier.contains(n) { @holds(n, earlier.value(n)) }
+  }
+}
+
+pub spec fn Pool.revives_nothing_of(self, earlier: Pool) -> Bool {
+  opaque
+
+  every n: Giant {
+    if earlier.has_freed(n) { @has_freed(n) }
+  }
+}
+
+proof fn growing_changes_no_number(later: Pool, earlier: Pool) {
+  about later.keeps_all_of(earlier)
+  claim if later.store.extends(earlier.store) {
+    later.keeps_all_of(earlier) and later.revives_nothing_of(earlier)
+  }
+
+  prove every n: Natural { store.keeps_stamp(later.store, earlier.store, n) } by {
+    store.stamps_last(later.store, earlier.store, n)
+  }
+}
+
+pub spec fn Pool.room(self) -> Int { @max_nodes() - @node_count() }
+
+// Each value has one form, however it was computed.
+pub proof fn equal_values_are_equal(pool: Pool, a: Giant, b: Giant) {
+  require pool.contains(a), pool.contains(b)
+  claim (a == b) == (pool.value(a) == pool.value(b))
+
+  one_form(pool.store, a.magnitude, b.magnitude)
+}
+
+// The calls that need no pool are right in every pool.
+pub proof fn plain_calls_are_exact(pool: Pool, n: Giant, small: Int) {
+  spec value = pool.value(n)
+
+  require pool.contains(n)
+
+  claim pool.holds(of(small), small) and (n.to_int() == small) == (value == small)
+  claim pool.holds(n.neg(), -value) and pool.holds(n.abs(), magnitude_of(value))
+  claim n.sign() == order.sign_of(value)
+}
 
 pub fn Pool.new(max_nodes: Size) -> Pool { Pool { store: Store.new(max_nodes) } }
 
@@ -67,37 +149,76 @@ pub fn Pool.node_count(self) -> Size {
 }
 
 // Says whether `n` can be used with this pool, rather than being another's or having been freed.
-pub fn Pool.has(self, n: Giant) -> Bool { @store.has(n.magnitude, n.stamp) }
+pub fn Pool.has(self, n: Giant) -> Bool {
+  claim result == @contains(n)
+  claim never panics
+
+  @store.has(n.magnitude, n.stamp)
+}
 
 // Frees every number that `kept` doesn't need. Until then, a pool holds every result that it has
 // returned. Numbers that fit in an Int needn't be listed.
-pub fn Pool.keep_only(edit self, kept: [Giant]) { @store.keep_only(kept.map(n => @magnitude(n))) }
+pub fn Pool.keep_only(edit self, kept: [Giant]) {
+  claim every n in kept { (old self).contains(n) and @holds(n, (old self).value(n)) }
+  claim every n: Giant {
+    if (old self).has(n) { @holds(n, (old self).value(n)) or @has_freed(n) }
+  }
+
+  claim @node_count() <= if kept.is_empty() { 0 } else { (old self).node_count() }
+
+  @store.keep_only(kept.map(n => @magnitude(n)))
+}
 
 pub fn Pool.from_big(edit self, value: big.Integer) -> Giant fails OverBudget {
+  claim if succeeds { @holds(result, value.value()) }
+  claim if (old self).room() >= 64 * value.magnitude.limbs.size { succeeds }
+
   @make(value.negative, (edit store) => binary.from_limbs(edit store, value.magnitude.limbs))
 }
 
 // Returns the number in ordinary binary, or none if it has more than `max_bits` bits.
 pub fn Pool.to_big(self, n: Giant, max_bits: Size) -> big.Integer? {
+  claim @contains(n) and (result is none) == (width_of(magnitude_of(@value(n))) > max_bits)
+  claim if result is some(integer) { integer.value() == @value(n) }
+
   magnitude = try binary.to_nat(@store, @magnitude(n), max_bits)
   big.Integer.from_sign_and_magnitude(n.is_negative, magnitude)
 }
 
 // Returns how many binary digits the number has, without its sign. Zero has none.
-pub fn Pool.bit_length(self, n: Giant) -> Giant { @signed(false, @store.width(@magnitude(n))) }
+pub fn Pool.bit_length(self, n: Giant) -> Giant {
+  claim @contains(n) and @holds(result, width_of(magnitude_of(@value(n))))
+
+  @signed(false, @store.width(@magnitude(n)))
+}
 
 // Returns the lengths of the runs in the number's magnitude, lowest first. The last is of ones.
 pub fn Pool.run_lengths(self, n: Giant) -> List<Giant> {
+  spec lengths = lengths_of(magnitude_of(@value(n)))
+
+  claim @contains(n) and result.size == lengths.size
+  claim every at, length in result { @holds(length, lengths[at]) }
+
+  proof spelling.lengths_fit_width(magnitude_of(@value(n)))
   runs.lengths(@store, @magnitude(n)).map(length => @signed(false, length))
 }
 
 // Returns -1, 0 or 1 as `a` is less than, equal to or greater than `b`. It needs no nodes.
 pub fn Pool.compare(self, a: Giant, b: Giant) -> Int {
+  claim @contains(a) and @contains(b) and result == order.sign_of(@value(a) - @value(b))
+
   by_magnitude = order.compare(@store, @magnitude(a), @magnitude(b))
   if a.sign() == b.sign() { by_magnitude * a.sign() } else { (a.sign() - b.sign()).sign() }
 }
 
 pub fn Pool.add(edit self, a: Giant, b: Giant) -> Giant fails OverBudget {
+  spec first = (old self).value(a)
+  spec second = (old self).value(b)
+
+  claim (old self).contains(a) and (old self).contains(b)
+  claim if succeeds { @holds(result, first + second) }
+  claim if sum_fits(first, second, (old self).room()) { succeeds }
+
   x = @magnitude(a)
   y = @magnitude(b)
   if a.is_negative == b.is_negative {
@@ -109,10 +230,26 @@ pub fn Pool.add(edit self, a: Giant, b: Giant) -> Giant fails OverBudget {
   }
 }
 
-pub fn Pool.sub(edit self, a: Giant, b: Giant) -> Giant fails OverBudget { @add(a, b.neg()) }
+pub fn Pool.sub(edit self, a: Giant, b: Giant) -> Giant fails OverBudget {
+  spec first = (old self).value(a)
+  spec second = (old self).value(b)
+
+  claim (old self).contains(a) and (old self).contains(b)
+  claim if succeeds { @holds(result, first - second) }
+  claim if sum_fits(first, -second, (old self).room()) { succeeds }
+
+  @add(a, b.neg())
+}
 
 // The work grows with the product of the two numbers' counts of runs.
 pub fn Pool.mul(edit self, a: Giant, b: Giant) -> Giant fails OverBudget {
+  spec first = (old self).value(a)
+  spec second = (old self).value(b)
+
+  claim (old self).contains(a) and (old self).contains(b)
+  claim if succeeds { @holds(result, first * second) }
+  claim if product_fits(first, second, (old self).room()) { succeeds }
+
   x = @magnitude(a)
   y = @magnitude(b)
   @make(a.is_negative != b.is_negative, (edit store) => product.multiply(edit store, x, y))
@@ -120,24 +257,43 @@ pub fn Pool.mul(edit self, a: Giant, b: Giant) -> Giant fails OverBudget {
 
 // Returns n * 2^count. A negative count shifts right.
 pub fn Pool.shl(edit self, n: Giant, count: Giant) -> Giant fails OverBudget {
+  spec first = (old self).value(n)
+  spec second = (old self).value(count)
+
+  claim (old self).contains(n) and (old self).contains(count)
+  claim if succeeds { @holds(result, shifted(first, second)) }
+  claim if shift_fits(first, second, (old self).room()) { succeeds }
+
   x = @magnitude(n)
   bits = @magnitude(count)
+  proof exact.rounding_down(first, pow2(-second))
   @make(n.is_negative, (edit store) => {
-    if not count.is_negative { return shift.left(edit store, x, bits) }
-
-    truncated = shift.right(edit store, x, bits)
-    rounds_away = n.is_negative and shift.drops_ones(store, x, bits)
-    if rounds_away { sum.add(edit store, truncated, one) } else { truncated }
+    if not count.is_negative {
+      shift.left(edit store, x, bits)
+    } else if n.is_negative {
+      shift.right_rounding_up(edit store, x, bits)
+    } else {
+      shift.right(edit store, x, bits)
+    }
   })
 }
 
 // Returns n / 2^count, rounded down as `>>` does for an Int. A negative count shifts left.
 pub fn Pool.shr(edit self, n: Giant, count: Giant) -> Giant fails OverBudget {
+  spec first = (old self).value(n)
+  spec second = (old self).value(count)
+
+  claim (old self).contains(n) and (old self).contains(count)
+  claim if succeeds { @holds(result, shifted(first, -second)) }
+  claim if shift_fits(first, -second, (old self).room()) { succeeds }
+
   @shl(n, count.neg())
 }
 
 pub fn Pool.power_of_two(edit self, exponent: Giant) -> Giant fails OverBudget {
   require exponent.sign() >= 0
+  claim (old self).contains(exponent)
+  claim if succeeds { @holds(result, pow2((old self).value(exponent))) }
 
   @shl(of(1), exponent)
 }
@@ -145,13 +301,11 @@ pub fn Pool.power_of_two(edit self, exponent: Giant) -> Giant fails OverBudget {
 // Returns 2^2^...^2^top, with `height` twos. So tower(4) is 65536.
 pub fn Pool.tower(edit self, height: Size, top: Giant = of(1)) -> Giant fails OverBudget {
   require top.sign() >= 0
+  claim (old self).contains(top)
+  claim if succeeds { @holds(result, tower_of(height, (old self).value(top))) }
 
   exponent = @magnitude(top)
-  @make(false, (edit store) => {
-    var power = exponent
-    for _ in 0..height { power = shift.left(edit store, one, power) }
-    power
-  })
+  @make(false, (edit store) => shift.tower(edit store, height, exponent))
 }
 
 // Returns the number in decimal if it's a plain word or has at most `decimal_bits` bits, and
@@ -162,6 +316,15 @@ pub fn Pool.tower(edit self, height: Size, top: Giant = of(1)) -> Giant fails Ov
 // that.
 pub fn Pool.text(self, n: Giant, decimal_bits: Size = 128, max_size: Size = 1 << 24) -> Text
     fails TooLong {
+  spec magnitude = magnitude_of(@value(n))
+  spec digits = signed_decimal(@value(n))
+
+  claim @contains(n)
+  claim if succeeds { result.size <= max_size }
+  claim if magnitude <= max_word or width_of(magnitude) <= decimal_bits {
+    if digits.size <= max_size { succeeds and result == digits } else { fails }
+  }
+
   printing.text(@store, n.is_negative, @magnitude(n), decimal_bits, max_size)
 }
 

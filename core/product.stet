@@ -43,6 +43,10 @@ pub fn multiply(edit store: Store, a: Natural, b: Natural) -> Natural {
 pub spec fn is_sure_to_fit(a: Int, b: Int, room: Int) -> Bool { a * b <= max_word or room >= 128 }
 
 fn by_words(edit store: Store, a: u64, b: u64) -> Natural {
+  claim store.follows(old store, succeeds)
+  claim if succeeds { store.value(result) == a * b }
+  claim if is_sure_to_fit(a, b, (old store).room()) { succeeds }
+
   low = a *% b
   high = a.mul_high(b)
   prove a * b == low + high * (1 << 64)

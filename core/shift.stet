@@ -2,7 +2,8 @@
 
 part shift_proofs
 
-import ./natural { Natural, max_word, word, zero }
+import ./exact { tower_of }
+import ./natural { Natural, max_word, one, word, zero }
 import ./order { compare }
 import ./runs { Runs }
 import ./spelling { Bits, high_runs, lengths_of, low_runs, spelled, width_of }
@@ -73,8 +74,43 @@ pub fn right(edit store: Store, n: Natural, count: Natural) -> Natural {
   store.finish(from, sum.subtract(edit store, store.width(n), count))
 }
 
+pub fn right_rounding_up(edit store: Store, n: Natural, count: Natural) -> Natural {
+  spec value = (old store).value(n)
+  spec divisor = pow2((old store).value(count))
+
+  proved require value >= 0 and store.holds(count)
+  claim store.follows(old store, succeeds)
+  claim if succeeds {
+    store.holds(result) and store.value(result) == value / divisor + Int(value % divisor != 0)
+  }
+
+  is_inexact = drops_ones(store, n, count)
+  truncated = right(edit store, n, count)
+  if is_inexact { sum.add(edit store, truncated, one) } else { truncated }
+}
+
+pub fn tower(edit store: Store, height: Size, top: Natural) -> Natural {
+  spec value = (old store).value(top)
+
+  proved require value >= 0
+  claim store.follows(old store, succeeds)
+  claim if succeeds {
+    store.holds(result) and store.value(result) == tower_of(height, value)
+  }
+
+  var power = top
+  for _level in 0..height {
+    invariant store.follows(old store, true)
+    invariant store.holds(power) and store.value(power) == tower_of(_level, value)
+
+    power = left(edit store, one, power)
+  }
+
+  power
+}
+
 // Says whether any of the lowest `count` bits is a one.
-pub fn drops_ones(store: Store, n: Natural, count: Natural) -> Bool {
+fn drops_ones(store: Store, n: Natural, count: Natural) -> Bool {
   proved require store.holds(n) and store.holds(count)
   claim result == (store.value(n) % pow2(store.value(count)) != 0)
 

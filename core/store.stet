@@ -48,7 +48,7 @@ pub type Store {
   claim are_indexed(@values, @index)
   claim differ_by_one(@values, @neighbors)
   claim @drafted.lengths.size == @drafts.size and are_drafted(@values, @drafts, @drafted.lengths)
-  claim every method { @max_nodes == old @max_nodes }
+  claim every method except [scoped] { @max_nodes == old @max_nodes }
 
 pub fn Store.new(max_nodes: Size) -> Store { Store { max_nodes } }
 

@@ -225,3 +225,24 @@ proof fn older_numbers_survive(earlier: Store, before: Store, after: Store) {
     prove after.holds(in_slot(slot)) and earlier.holds(in_slot(slot))
   }
 }
+
+// As a store grows, a slot's stamp either stays the same or has a new serial.
+pub spec fn keeps_stamp(later: Store, earlier: Store, n: Natural) -> Bool {
+  if later.extends(earlier) {
+    later.arena.last_serial >= earlier.arena.last_serial
+      and if earlier.holds(n) {
+        later.value(n) == earlier.value(n) and later.stamp_of(n) == earlier.stamp_of(n)
+      } else {
+        not later.holds(n) or later.stamp_of(n).serial > earlier.arena.last_serial
+      }
+  }
+}
+
+pub proof fn stamps_last(later: Store, earlier: Store, n: Natural) {
+  claim keeps_stamp(later, earlier, n)
+
+  if not n.is_word() {
+    prove earlier.holds(n) == earlier.arena.has(n.slot())
+    prove later.holds(n) == later.arena.has(n.slot())
+  }
+}
