@@ -4,6 +4,12 @@
 - **What is a node, and whose is the budget?** Here a node is one stored run length, and the budget
   belongs to a pool of numbers. It covers what the pool holds and what an operation needs while it
   works, so an operation can fail even though its result alone would have fitted.
+- **Which runs count in rule 6?** Here they're all that the number is stored as, including the runs
+  of its lengths and widths. A short recipe can make very many: 100 steps of n -> n * 2^n - 1 give a
+  number of 680,000 nodes, and take a second. Making that cheap would need another stored form.
+- **Must a pool always recognize another pool's number?** It goes by a hash there, which a chosen
+  number could match. Being certain would take an identity for each pool, and so a port for callers
+  to grant. A pool's own freed numbers are always recognized.
 - **Are the integers signed?** They are, so subtraction always has an answer.
 - **How short is short enough for decimal?** Up to 128 bits, unless the caller says otherwise.
 

@@ -46,6 +46,7 @@ taken as it's needed: 8 bytes for a node, and about 90 more for a stored number.
 
 A pool holds every result until you call `keep_only`, so call that in long loops. Don't use a number
 that you didn't keep, or another pool's: the pool's methods panic, and `==` on it can't be trusted.
+A freed number stays freed, even if its value is made again.
 
 ## Speed
 These are from bench/main.stet, on one core.
@@ -59,23 +60,54 @@ These are from bench/main.stet, on one core.
 | Towers 10 high, which differ at every level | 11 µs | 80 µs | under 1 µs |
 | The same, 100,000 high | 0.4 s | 4 s | 5 ms |
 
-A sum's time grows with the runs and the height. A product's grows with one count of runs times the
-other. The budget limits memory, and not time.
+400 steps of n -> n * 2^n take 0.05 s, and adding up the towers of height 1 to 400 takes 0.04 s.
+
+A sum's time grows with the runs at every level: the number's own, its lengths', and so on. So a
+number can have two runs and still be large, as that sequence's last is, with 320,000 nodes. A
+product's time grows with one count of runs times the other. The budget limits memory, and not time.
 
 ## What's proved
-- A pool never holds more run lengths than its budget, even in the middle of an operation. The proof
-  doesn't cover scratch memory outside the pool, such as printing's.
-- One column of a sum or difference gives the right digit and carry, and the carry doesn't change
-  again until an operand's run ends. Lining up the runs is only tested.
-- Every Int comes back unchanged from `giant.of` and `to_int`.
-- A text that's returned is no longer than `max_size`.
+The claims are in giant.stet, and compare each call with exact integers of any size. They cover every
+call that returns or fails, and say nothing of one that panics or never ends.
+- **Answers are exact.** That's every sum, difference, product, shift, power, tower and comparison,
+  each conversion from or to an Int or a `big.Integer`, and a number's sign, width and run lengths.
+- **Each value has one form.** Two numbers that a pool has are `==` exactly when they're equal.
+- **A pool never holds more run lengths than its budget,** even in the middle of an operation.
+  Scratch memory outside the pool, such as printing's, isn't covered.
+- **A failure costs nothing.** Every number keeps its value, and the pool has the same room.
+- **A kept number never changes, and a freed one never comes back,** whatever is made afterward. No
+  call on a pool returns if it's given a number that the pool doesn't have, apart from `has`.
+- **A decimal is exactly the number,** and is refused only if it's longer than `max_size`. No text
+  that's returned is longer than that.
+- **These never fail:**
+
+  | Operation | With this many nodes free |
+  |-|-|
+  | A sum, difference or product, if its operands and its answer are plain words | 0 |
+  | Any product of two words | 128 |
+  | A sum or difference of numbers of up to 2^62 bits | Twice their runs, and 2 more |
+  | A shift, if the number and the answer have up to 2^63 bits, except a negative number's to the right | Its runs, and 1 more |
+  | `from_big` | 64 for each limb |
+
+Products by limbs and long decimals rely on the claims of Stet's `big`.
 
 ## What's only tested
-- That answers are right, and equal values have one form. They're compared with `big.Integer` where
-  that's feasible, and beyond it with a plain model of signed powers of two, and by identities.
-- That a failed operation changes nothing. Each is tried with every amount of room that's too little.
-- That printed text reads back as the same number.
-- That kept numbers survive `keep_only`, and that towers 300,000 high don't overflow the stack.
+- That calls on a pool's own numbers end, and don't panic. They're run against `big.Integer` where
+  that's feasible, and beyond it against a plain model of signed powers of two. Towers are tried up
+  to 300,000 high.
+- That the operations outside that table succeed when there's room.
+- That an expression reads back as the same number, and is refused only if it's too long. Its terms
+  are proved to add up to the number, but writing them out is only tested.
+- That a sum's tables and a product's limbs count against the budget, that an operation leaves only
+  its result behind, and that `keep_only` frees all that its list doesn't need.
+- That numbers with few runs are cheap. That's tried on the shapes in tests/cost.tests and
+  tests/towers.tests, under budgets that are too tight for a slow method.
 
-A freed or foreign number is checked for on every call, by a 64-bit hash of its value. That catches
-accidents, but the hash isn't made to resist numbers that are chosen to collide.
+## What's checked at run time
+A number from another pool is refused unless its slot, its serial and a 64-bit hash of its value all
+match one of this pool's. That catches accidents, but not numbers that are chosen to collide. A copy
+of a pool has the numbers that it was copied with, and is another pool for those that are made later.
+
+## Where the proofs are
+core/spelling.stet says what runs mean, core/contents.stet what's always true of a store, and
+core/exact.stet defines the other terms that the claims use.
