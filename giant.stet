@@ -111,9 +111,7 @@ proof fn growing_changes_no_number(later: Pool, earlier: Pool) {
     later.keeps_all_of(earlier) and later.revives_nothing_of(earlier)
   }
 
-  prove every n: Natural { store.keeps_stamp(later.store, earlier.store, n) } by {
-    store.stamps_last(later.store, earlier.store, n)
-  }
+  prove every n: Natural { store.keeps_stamp(later.store, earlier.store, n) }
 }
 
 pub spec fn Pool.room(self) -> Int { @max_nodes() - @node_count() }
@@ -122,8 +120,6 @@ pub spec fn Pool.room(self) -> Int { @max_nodes() - @node_count() }
 pub proof fn equal_values_are_equal(pool: Pool, a: Giant, b: Giant) {
   require pool.contains(a), pool.contains(b)
   claim (a == b) == (pool.value(a) == pool.value(b))
-
-  one_form(pool.store, a.magnitude, b.magnitude)
 }
 
 // The calls that need no pool are right in every pool.
@@ -161,7 +157,7 @@ pub fn Pool.has(self, n: Giant) -> Bool {
 pub fn Pool.keep_only(edit self, kept: [Giant]) {
   claim every n in kept { (old self).contains(n) and @holds(n, (old self).value(n)) }
   claim every n: Giant {
-    if (old self).has(n) { @holds(n, (old self).value(n)) or @has_freed(n) }
+    if (old self).contains(n) { @holds(n, (old self).value(n)) or @has_freed(n) }
   }
 
   claim @node_count() <= if kept.is_empty() { 0 } else { (old self).node_count() }

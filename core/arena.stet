@@ -112,11 +112,6 @@ pub proof fn arenas_keep_extending(last: Arena, middle: Arena, first: Arena) {
   claim if last.extends(middle) and middle.extends(first) { last.extends(first) }
 }
 
-pub proof fn same_count_same_runs(later: Arena, earlier: Arena) {
-  require later.extends(earlier), later.by_age.size <= earlier.by_age.size
-  claim later.runs.size == earlier.runs.size
-}
-
 pub fn Arena.runs_in(self, slot: Int) -> [Natural] {
   claim result == @record(slot).runs
 
@@ -185,13 +180,9 @@ pub fn Arena.sweep(edit self, is_marked: [Bool], from_age: Size) {
   count = @by_age.size
   for age in from_age..count {
     invariant from_age <= kept <= age and first_end <= end <= @runs.size
-    invariant @by_age.size == count and @entries.size == before.entries.size
     invariant @runs.size == before.runs.size and @ages.size == @entries.size
     invariant end == end_of_oldest(kept, @entries, @by_age)
     invariant end <= end_of_oldest(age, before.entries, before.by_age)
-    invariant every at, run in before.runs {
-      if at < first_end or at >= end { @runs[at] == run }
-    }
 
     invariant every at, slot in before.by_age {
       if at < from_age or at >= age { @by_age[at] == slot }
@@ -219,23 +210,25 @@ pub fn Arena.sweep(edit self, is_marked: [Bool], from_age: Size) {
       }
     }
 
+    invariant every at in 0..kept {
+      every older in 0..at { @entries[@by_age[older]].is_before(@entries[@by_age[at]]) }
+    }
+
+    // Moving runs down never overwrites the older ones, or those that are still to be moved.
+    invariant every at, run in before.runs {
+      if at < first_end or at >= end { @runs[at] == run }
+    }
+
+    // Each slot that has been kept still has its own runs.
     invariant every slot, entry in @entries {
       if is_used(@entries, slot) and before.age(slot) < age {
         @runs[entry.start..entry.end] == before.record(slot).runs
       }
     }
 
-    invariant every at in 0..kept {
-      every older in 0..at { @entries[@by_age[older]].is_before(@entries[@by_age[at]]) }
-    }
-
-    invariant if are_unmarked(before, is_marked, from_age) { kept == from_age }
-    invariant are_vacant(@vacant, @entries)
-
     slot = @by_age[age]
     entry = @entries[slot]
     prove before.has(slot) and before.age(slot) == age and entry == before.entries[slot]
-    prove end <= entry.start
     if is_marked[slot] {
       size = entry.end - entry.start
       @runs.copy_items(entry.start, end, size)

@@ -74,7 +74,6 @@ fn tops_of_runs(store: Store, n: Natural) -> List<u64> {
   claim width_of(value) <= 64 * result.size and marks_tops(result, value, lengths_of(value).size)
 
   var limbs = List.filled(Int(store.width(n).bits).ceil_div(64), u64(0)), top = -1
-  proof spelling.no_runs_or_all(value)
   proof spelling.lengths_fit_width(value)
   for at, length in store.runs_of(n) {
     invariant top == low_runs(value, at).width - 1 and marks_tops(limbs, value, at)

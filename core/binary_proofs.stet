@@ -47,17 +47,7 @@ proof fn edges_of_limb(limbs: [u64], at: Int, edges: u64) {
     is_edge(limbs, position) == has_bit(edges, position - 64 * at)
   } by {
     bit_of_edges(edges, limbs[at], has_one_above(limbs, at), position - 64 * at)
-    unfold is_edge(limbs, position)
-    unfold bit_at(limbs, position)
-    unfold bit_at(limbs, position + 1)
   }
-}
-
-proof fn lowest_edge(edges: u64, bit: Int) {
-  require edges != 0
-  claim edges.trailing_zeros() < 64 and has_bit(edges, edges.trailing_zeros())
-  claim if bit < edges.trailing_zeros() { not has_bit(edges, bit) }
-  claim has_bit(edges & (edges - 1), bit) == (has_bit(edges, bit) and bit > edges.trailing_zeros())
 }
 
 // Bits with no edge between them are one run.
@@ -67,11 +57,7 @@ proof fn one_run(limbs: [u64], start: Int, end: Int) {
   claim low_bits(limbs, end) == low_bits(limbs, start).with_run(bit_at(limbs, start), end - start)
   claim start == end or is_edge(limbs, end - 1) == (bit_at(limbs, end) != bit_at(limbs, start))
 
-  if start < end {
-    one_run(limbs, start, end - 1)
-    unfold low_bits(limbs, end)
-    unfold is_edge(limbs, end - 1)
-  }
+  if start < end { one_run(limbs, start, end - 1) }
 }
 
 // The newest draft spells the lowest `width` bits, which end at an edge.
@@ -99,19 +85,9 @@ proof fn next_edge(edges: u64, limbs: [u64], at: Int, width: Int) {
   claim bit_at(limbs, top) != digit
     and low_bits(limbs, top) == low_bits(limbs, width).with_run(digit, top - width)
 
-  lowest_edge(edges, 0)
   prove is_edge(limbs, top - 1) and top > width
-  prove every position in width..top - 1 { not is_edge(limbs, position) } by {
-    lowest_edge(edges, position - 64 * at)
-  }
 
   one_run(limbs, width, top)
-  prove every position in 0..64 * at + 64 {
-    (is_edge(limbs, position) and position >= top)
-      == has_bit(edges & (edges - 1), position - 64 * at)
-  } by {
-    lowest_edge(edges, position - 64 * at)
-  }
 }
 
 proof fn shifting_drops_a_bit(limb: u64, bit: Int) {
@@ -132,17 +108,7 @@ proof fn bits_of_limb(limbs: [u64], at: Int, count: Int) {
   if count > 0 {
     bits_of_limb(limbs, at, count - 1)
     shifting_drops_a_bit(limbs[at], count - 1)
-    prove bit_at(limbs, 64 * at + count - 1) == has_bit(limbs[at], count - 1)
-    bit_moves_down(limbs, 64 * at + count - 1, shifted(limbs[at], count))
   }
-}
-
-proof fn bit_moves_down(limbs: [u64], position: Int, high: Int) {
-  require position >= 0
-  claim low_bits(limbs, position + 1).under(high)
-    == low_bits(limbs, position).under(2 * high + Int(bit_at(limbs, position)))
-
-  unfold low_bits(limbs, position + 1)
 }
 
 proof fn bits_of_limbs(limbs: [u64], count: Int) {
@@ -154,8 +120,6 @@ proof fn bits_of_limbs(limbs: [u64], count: Int) {
     bits_of_limbs(limbs, count - 1)
     bits_of_limb(limbs, count - 1, 64)
     pow2_of_sum(64 * (count - 1), 64)
-    prove big.limbs_value(limbs[count - 1..])
-      == limbs[count - 1] + pow2(64) * big.limbs_value(limbs[count..])
   }
 }
 
@@ -167,7 +131,6 @@ proof fn nothing_above(limbs: [u64], width: Int) {
 
   one_run(limbs, width, 64 * limbs.size)
   bits_of_limbs(limbs, limbs.size)
-  unfold bit_at(limbs, 64 * limbs.size)
 }
 
 // This position is the top of one of the number's lowest `count` runs.
@@ -184,7 +147,6 @@ proof fn tops_are_below(n: Int, count: Int, position: Int) {
   decreases count
   claim if is_top(n, count, position) { position < low_runs(n, count).width }
 
-  unfold is_top(n, count, position)
   if count > 0 {
     tops_are_below(n, count - 1, position)
     spelling.one_more_run(n, count - 1)
@@ -202,7 +164,6 @@ proof fn same_edges_same_bits(limbs: [u64], n: Int, count: Int) {
 
   claim low_bits(limbs, width) == low_runs(n, count)
 
-  spelling.no_runs_or_all(n)
   if count > 0 {
     start = low_runs(n, count - 1).width
     spelling.one_more_run(n, count - 1)
@@ -212,7 +173,6 @@ proof fn same_edges_same_bits(limbs: [u64], n: Int, count: Int) {
         == if position < start { is_top(n, count - 1, position) } else { position == width - 1 }
     } by {
       tops_are_below(n, count - 1, position)
-      unfold is_top(n, count, position)
     }
 
     one_run(limbs, start, width)
@@ -230,10 +190,6 @@ proof fn setting_a_bit(limbs: [u64], top: Int, position: Int) {
   require 0 <= top < 64 * limbs.size
 
   claim bit_at(changed, position) == (position == top or bit_at(limbs, position))
-
-  set_bit_if(limbs[top / 64], top % 64, true)
-  unfold bit_at(changed, position)
-  unfold bit_at(limbs, position)
 }
 
 proof fn tops_give_the_number(limbs: [u64], tops: [u64], n: Int) {
@@ -249,7 +205,6 @@ proof fn tops_give_the_number(limbs: [u64], tops: [u64], n: Int) {
     is_edge(limbs, position) == bit_at(tops, position)
   } by {
     edges_of_limb(limbs, position / 64, tops[position / 64])
-    unfold bit_at(tops, position)
   }
 
   prove every position in width_of(n)..64 * limbs.size { not is_edge(limbs, position) } by {

@@ -134,6 +134,7 @@ pub fn carry_across(edit store: Store, operation: Operation, a: Natural, b: Natu
   from = store.drafts.size
   var sweep = Sweep(store, operation, a, b), batch = [word(0); batch_size]
   while not sweep.is_done() {
+    // The result so far is right, and its runs are the newest draft.
     invariant sweep.is_right(store) and sweep.answer() == operation.of(x, y)
     invariant store.drafted.lengths == old store.drafted.lengths + sweep.ended.lengths
     invariant sweep.max_runs() <= max_runs
@@ -170,9 +171,6 @@ inline fn Sweep.fill(edit self, store: Store, edit batch: [Natural; batch_size])
 
   var count = 0
   while count <= batch_size - 2 and not @is_done() {
-    invariant @is_right(store) and @answer() == (old self).answer()
-    invariant @has_batch(old @ended.lengths, batch, count) and @max_runs() <= (old self).max_runs()
-
     @cross_stretch(store, edit batch, edit count, proof_only(old @ended))
   }
 
@@ -197,7 +195,6 @@ inline fn Sweep.cross_stretch(
   @end_run_if(first.digit != @digit, @position, edit batch, edit count, earlier)
   changes_again = (later.digit != first.digit) & (@position + 1 < end)
   @end_run_if(changes_again, @position + 1, edit batch, edit count, earlier)
-  prove pow2(@position + 1) == 2 * pow2(@position)
   @carry = later.carry
   @position = end
   if @a.end == end { @a.advance(store) }

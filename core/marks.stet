@@ -64,13 +64,7 @@ pub fn mark_needed(
 
   // Numbers only refer to older ones, so one pass from the newest finds them all, with no
   // recursion.
-  spec seeds = marks
   for age in reverse from_age..arena.by_age.size {
-    invariant every slot, is_marked in seeds {
-      if is_marked { marks[slot] }
-    }
-
-    invariant if roots.is_empty() and drafts.is_empty() { marks == seeds }
     invariant if refers_back(arena) {
       every slot in 0..marks.size {
         if arena.has(slot) and arena.age(slot) >= age and marks[slot] {
@@ -81,9 +75,6 @@ pub fn mark_needed(
 
     slot = arena.by_age[age]
     entry = arena.entries[slot]
-    prove arena.has(slot) and arena.age(slot) == age
-    prove arena.record(slot).width == entry.width
-    prove arena.record(slot).runs == arena.runs[entry.start..entry.end]
     if not marks[slot] or entry.width.is_word() { continue }
     marks[entry.width.slot()] = true
     mark_all(edit marks, arena.runs[entry.start..entry.end])

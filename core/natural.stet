@@ -36,7 +36,7 @@ pub fn Natural.slot(self) -> Int {
 // Returns a word whose lowest `count` bits are set.
 pub fn low_ones(count: Int) -> u64 {
   require 1 <= count <= 64
-  claim result == pow2(count) - 1 by { pow2_is_shift(count) }
+  claim result == pow2(count) - 1
 
   u64.max_value() >> (64 - count)
 }

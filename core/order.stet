@@ -20,6 +20,7 @@ pub fn compare(store: Store, a: Natural, b: Natural) -> Int {
 
   var left = a, right = b
   while not left.is_word() and not right.is_word() {
+    // Each pair is in the same order as `a` and `b`.
     invariant are_ordered(store.values, left, right, store.value(a) < store.value(b))
 
     (left, right) = deciding_pair(store, left, right)
@@ -46,7 +47,6 @@ pub fn deciding_pair(store: Store, a: Natural, b: Natural) -> (Natural, Natural)
   proved require x >= 0 and y >= 0
   claim are_ordered(store.values, result.0, result.1, x < y)
 
-  proof one_form(store, store.width(a), store.width(b))
   proof width_is_at_most(x, width_of(y))
   proof width_is_at_most(y, width_of(x))
   if store.width(a) != store.width(b) { return (store.width(a), store.width(b)) }
@@ -58,6 +58,7 @@ pub fn deciding_pair(store: Store, a: Natural, b: Natural) -> (Natural, Natural)
   proof no_runs_or_all(x)
   proof no_runs_or_all(y)
   while a_runs[a_runs.size - from_top] == b_runs[b_runs.size - from_top] {
+    // The numbers have the same bits above these runs.
     invariant 1 <= from_top
       and agree_above(x, a_runs.size - from_top + 1, y, b_runs.size - from_top + 1)
 
@@ -94,8 +95,6 @@ proof fn highest_difference_decides(x: Int, y: Int, from_top: Int) {
 
   one_more_run(x, x_at)
   one_more_run(y, y_at)
-  no_runs_or_all(x)
-  no_runs_or_all(y)
   low_runs_bounds(x, x_at)
   low_runs_bounds(y, y_at)
   x_end = low_runs(x, x_at).width

@@ -56,10 +56,7 @@ proof fn digits_hold_under_four_bits(n: Int) {
   claim n < pow2(4 * decimal(n).size)
   claim width_of(n) <= 4 * decimal(n).size by { spelling.width_is_at_most(n, 4 * decimal(n).size) }
 
-  if n >= 10 {
-    digits_hold_under_four_bits(n / 10)
-    pow2_of_sum(4 * decimal(n / 10).size, 4)
-  }
+  if n >= 10 { digits_hold_under_four_bits(n / 10) }
 }
 
 // The exponents have to be worked out, since only lengths are stored. That's done in a scratch
@@ -177,9 +174,7 @@ proof fn one_more_end(n: Int, end: Int) {
     0 < lengths_of(n)[at] and lengths_of(n)[at] == end_position(n, end - 1) - end_position(n, end)
   }
 
-  spelling.no_runs_or_all(n)
   spelling.low_runs_bounds(n, at)
-  if at > 0 { spelling.one_more_run(n, at - 1) }
   if end > 0 { spelling.one_more_run(n, at) }
 }
 
@@ -267,13 +262,11 @@ fn Terms.next_end_as_word(self, store: Store) -> Natural? {
   proved require @is_in(store) and @passed < count_of_ends(n)
   claim if result is some(end) { store.value(end) == end_position(n, @passed) }
 
-  proof spelling.no_runs_or_all(n)
   runs = store.runs_of(@number)
   var total: u64 = 0
   for at in reverse 0..runs.size - @passed {
     invariant total == end_position(n, @passed) - low_runs(n, at).width
 
-    proof spelling.one_more_run(n, at)
     if runs[at].bits > max_word - total { return none }
     total += runs[at].bits
   }

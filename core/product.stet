@@ -5,7 +5,6 @@
 
 part product_proofs
 
-import big
 import ./binary
 import ./natural { Natural, max_word, one, word, zero }
 import ./runs { Runs }
@@ -49,8 +48,6 @@ fn by_words(edit store: Store, a: u64, b: u64) -> Natural {
 
   low = a *% b
   high = a.mul_high(b)
-  prove a * b == low + high * (1 << 64)
-  proof two_limbs(low, high)
   if high == 0 and low <= max_word { word(low) } else { binary.from_limbs(edit store, [low, high]) }
 }
 
@@ -87,7 +84,6 @@ fn by_runs(edit store: Store, n: Natural, multiplier: Natural) -> Natural {
   spec place = Place { multiplier: value, first: -(lengths_of(value).size % 2) }
   var runs = Runs(store, multiplier), blocks = List<Block>()
   while runs.remaining() > 0 {
-    invariant runs.is_in(store) and runs.number.value == value and place.has(store.values, blocks)
     invariant runs.passed() == max(place.after(blocks.size).first, 0)
 
     zeros = if runs.next_is_ones() { zero } else { runs.next(store) }
@@ -122,7 +118,6 @@ fn times_blocks(
     if blocks is [block] { return times_block(edit inner, n, block, place) }
 
     half = blocks.size / 2
-    proof halves_have_places(place, values, inner.values, blocks, half)
     low = times_blocks(edit inner, n, blocks[..half], place)
     proof halves_have_places(place, values, inner.values, blocks, half)
     high = times_blocks(edit inner, n, blocks[half..], place_after(place, half))
@@ -177,12 +172,9 @@ fn total_width(edit store: Store, blocks: [Block], place: ProofOnly<Place>) -> N
   proof one_block(place, 0)
   if blocks is [block] { return sum.add(edit store, block.zeros, block.ones) }
 
-  spec values = store.values
   store.scoped((edit inner) => {
     half = blocks.size / 2
-    proof halves_have_places(place, values, inner.values, blocks, half)
     low = total_width(edit inner, blocks[..half], place)
-    proof halves_have_places(place, values, inner.values, blocks, half)
     high = total_width(edit inner, blocks[half..], place_after(place, half))
     sum.add(edit inner, low, high)
   })

@@ -2,10 +2,6 @@
 
 part of product
 
-proof fn two_limbs(low: u64, high: u64) {
-  claim big.limbs_value([low, high]) == low + high * (1 << 64)
-}
-
 // Which of the multiplier's runs some blocks are. `first` is -1 for zeros that it lacks.
 spec data Place { multiplier: Int, first: Int }
 
@@ -78,12 +74,8 @@ proof fn one_block(place: Place, n: Int) {
   if place.first >= 0 {
     spelling.one_more_run(place.multiplier, place.first)
     spelling.low_runs_bounds(place.multiplier, place.first)
-  } else {
-    unfold low_runs(place.multiplier, place.first)
   }
 
-  prove place.after(1).below()
-    == place.below().with_run(false, place.length(0)).with_run(true, place.length(1))
   pow2_of_sum(place.below().width, place.length(0))
   pow2_of_sum(place.below().width + place.length(0), place.length(1))
 }

@@ -25,7 +25,6 @@ pub fn Runs.new(store: Store, n: Natural) -> Runs {
   claim result.passed() == 0 and result.done() == Bits {}
 
   spec number = Number { value: store.value(n) }
-  proof spelling.no_runs_or_all(number.value)
   if n.is_word() {
     return Runs { bits: n.bits, end: words.run_count(n.bits), number: proof_only(number) }
   }
@@ -99,7 +98,6 @@ pub inline fn Runs.next(edit self, store: Store) -> Natural {
   claim @done() == (old self).done().with_run((old self).next_is_ones(), store.value(result))
 
   proof spelling.one_more_run(@number.value, @passed())
-  proof unfold @reads_its_number(store.arena, store.values)
   @at += 1
   if @bits == 0 { store.arena.runs[@at - 1] } else { word(u64(words.pop_run(edit @bits))) }
 }
@@ -117,11 +115,7 @@ pub fn Runs.shared_count(self, store: Store, other: Runs) -> Size {
   most = min(@remaining(), other.remaining())
   runs = store.arena.runs
   var count = 0
-  while count < most and runs[@at + count] == runs[other.at + count] {
-    invariant 0 <= count <= most and every at in 0..count { mine[at] == theirs[at] }
-
-    count += 1
-  }
+  while count < most and runs[@at + count] == runs[other.at + count] { count += 1 }
 
   count
 }
@@ -140,12 +134,7 @@ pub fn lengths(store: Store, n: Natural) -> List<Natural> {
   claim store.values.are(result, lengths_of(store.value(n)))
 
   var runs = Runs(store, n), all = List<Natural>()
-  while runs.remaining() > 0 {
-    invariant runs.is_in(store) and runs.number.value == store.value(n)
-    invariant store.values.are(all, lengths_of(store.value(n))[..runs.passed()])
-
-    all.push(runs.next(store))
-  }
+  while runs.remaining() > 0 { all.push(runs.next(store)) }
 
   all
 }

@@ -99,12 +99,7 @@ pub fn tower(edit store: Store, height: Size, top: Natural) -> Natural {
   }
 
   var power = top
-  for _level in 0..height {
-    invariant store.follows(old store, true)
-    invariant store.holds(power) and store.value(power) == tower_of(_level, value)
-
-    power = left(edit store, one, power)
-  }
+  for _ in 0..height { power = left(edit store, one, power) }
 
   power
 }
@@ -117,7 +112,6 @@ fn drops_ones(store: Store, n: Natural, count: Natural) -> Bool {
   if n == zero or count == zero { return false }
 
   var runs = Runs(store, n)
-  proof spelling.one_more_run(store.value(n), 0)
   proof lowest_one_decides(store.value(n), Int(not runs.next_is_ones()), store.value(count))
   runs.next_is_ones() or compare(store, runs.next(store), count) < 0
 }
@@ -191,8 +185,6 @@ fn next_group(store: Store, edit runs: Runs) -> Natural {
   var total = runs.next(store), ahead = runs
   while total.is_word() and ahead.remaining() > 0 {
     invariant identical(ahead, runs) and runs.is_in(store) and runs.number == old runs.number
-    invariant store.holds(total)
-      and store.value(total) == runs.done().width - (old runs).done().width
 
     length = ahead.next(store)
     if length.bits > max_word - total.bits { break }
@@ -215,8 +207,6 @@ fn push_rest(edit store: Store, edit runs: Runs, from: ProofOnly<Size>) {
   claim succeeds == ((old store).room() >= (old runs).remaining())
 
   while runs.remaining() > 0 {
-    invariant (old store.drafted.lengths).is_prefix_of(store.drafted.lengths)
-    invariant runs.is_in(store) and draft(store, from, runs).width >= 0
     invariant with_rest(store, from, runs) == with_rest(old store, from, old runs)
     invariant store.room() - runs.remaining() == (old store).room() - (old runs).remaining()
 

@@ -2,11 +2,6 @@
 
 part of shift
 
-proof fn division_is_unique(n: Int, divisor: Int, quotient: Int, remainder: Int) {
-  require 0 <= remainder < divisor, n == quotient * divisor + remainder, n >= 0
-  claim n / divisor == quotient and n % divisor == remainder
-}
-
 // The lowest `count` runs are just zeros, and `bits` more are put with them.
 proof fn more_zeros_multiply(n: Int, count: Int, bits: Int) {
   spec zeros = low_runs(n, count)
@@ -36,7 +31,6 @@ proof fn cut_in_run(n: Int, at: Int, count: Int) {
   spelling.low_and_high_runs(n, at + 1)
   pow2_of_sum(count, upper.width)
   pow2_grows(below.width, count)
-  division_is_unique(n, pow2(count), upper.under(high_runs(n, at + 1)), low.value)
 }
 
 // Run `at` is the lowest that's of ones.
@@ -65,7 +59,6 @@ proof fn lower_powers_divide(n: Int, factor: Int, exponent: Int, lower: Int) {
   claim n % pow2(lower) == 0
 
   pow2_of_sum(lower, exponent - lower)
-  division_is_unique(n, pow2(lower), factor * pow2(exponent - lower), 0)
 }
 
 proof fn word_shifts(bits: u64, count: u64) {

@@ -45,12 +45,6 @@ pub spec fn lengths_of(n: Int) -> [Int] {
 pub proof fn width_is_at_most(n: Int, width: Int) {
   require width >= 0
   claim (width_of(n) <= width) == (n < pow2(width))
-
-  if width_of(n) <= width {
-    pow2_grows(width_of(n), width)
-  } else {
-    pow2_grows(width, width_of(n) - 1)
-  }
 }
 
 pub proof fn digits_flip(lengths: [Int]) {
@@ -86,10 +80,8 @@ pub proof fn runs_spell_their_number(n: Int) {
 
   if n > 0 {
     flipped = pow2(width_of(n)) - 1 - n
-    unfold lengths_of(n)
     runs_spell_their_number(flipped)
     digits_flip(lengths_of(flipped))
-    width_is_at_most(flipped, width_of(n) - 1)
   }
 }
 
@@ -109,7 +101,6 @@ pub proof fn spelling_is_unique(lengths: [Int]) {
     width_is_at_most(bits.value, bits.width - 1)
     spelling_is_unique(lower)
     digits_flip(lower)
-    unfold lengths_of(bits.value)
   }
 }
 
@@ -154,11 +145,7 @@ pub proof fn low_runs_bounds(n: Int, count: Int) {
 
   runs_spell_their_number(n)
   spelled_bounds(lengths_of(n)[..count], above % 2 == 0)
-  unfold low_runs(n, count)
-  if above > 0 {
-    one_more_run(n, count)
-    low_runs_bounds(n, count + 1)
-  }
+  if above > 0 { low_runs_bounds(n, count + 1) }
 }
 
 pub proof fn width_is_less(n: Int) {
@@ -166,18 +153,11 @@ pub proof fn width_is_less(n: Int) {
   decreases n
   claim width_of(n) <= n and (n < 3 or width_of(n) < n)
 
-  if n > 0 {
-    unfold width_of(n)
-    width_is_less(n / 2)
-  }
+  if n > 0 { width_is_less(n / 2) }
 }
 
 pub proof fn lengths_fit_width(n: Int) {
-  claim every at in 0..lengths_of(n).size { 0 < lengths_of(n)[at] <= width_of(n) } by {
-    one_more_run(n, at)
-    low_runs_bounds(n, at)
-    low_runs_bounds(n, at + 1)
-  }
+  claim every at in 0..lengths_of(n).size { 0 < lengths_of(n)[at] <= width_of(n) }
 }
 
 // The number that has these bits, and `high` above them.
@@ -205,7 +185,6 @@ pub proof fn run_moves_down(low: Bits, n: Int, count: Int) {
 
   one_more_run(n, count)
   pow2_of_sum(low.width, lengths[count])
-  unfold high_runs(n, count)
 }
 
 pub proof fn low_and_high_runs(n: Int, count: Int) {
@@ -219,7 +198,5 @@ pub proof fn low_and_high_runs(n: Int, count: Int) {
     one_more_run(n, count)
     low_runs_bounds(n, count)
     run_moves_down(low_runs(n, count), n, count)
-  } else {
-    unfold high_runs(n, count)
   }
 }

@@ -83,7 +83,6 @@ pub fn Store.runs_of(self, n: Natural) -> [Natural] {
   claim if @holds(n) { @values.are(result, lengths_of(@value(n))) }
 
   entry = @entry(n)
-  proof if @holds(n) { stored_form(self, n) }
   @arena.runs[entry.start..entry.end]
 }
 
@@ -221,9 +220,7 @@ fn Store.intern(edit self, from: Size, width: Natural) -> Natural {
     return known
   }
 
-  prove every slot in 0..@values.in_slots.size { @values.in_slots[slot] != value } by {
-    same_runs_same_value(self, slot, @drafts[from..], value)
-  }
+  prove every slot in 0..@values.in_slots.size { @values.in_slots[slot] != value }
 
   slot = @arena.add(@drafts[from..], width)
   @index.add(slot, hash)
@@ -244,7 +241,6 @@ fn Store.hash_runs(self, lengths: [Natural], number: ProofOnly<spelling.Bits>) -
   for at, length in lengths {
     invariant hash == hash_of_runs(number.value, at)
 
-    proof unfold hash_of_runs(number.value, at + 1)
     hash = hashing.with_length(hash, @hash(length))
   }
 
@@ -433,9 +429,6 @@ fn forget_unmarked(
     )
 
     slot = arena.by_age[age]
-    prove every other: Int {
-      (arena.has(other) and arena.age(other) == age) == (other == slot)
-    }
 
     if is_marked[slot] { continue }
     index.remove(slot)

@@ -11,9 +11,6 @@ pub proof fn stored_form(store: Store, n: Natural) {
     and entry.start < entry.end <= store.arena.runs.size
     and store.value(entry.width) == width_of(value)
     and store.values.are(store.arena.runs[entry.start..entry.end], lengths_of(value))
-
-  prove store.arena.has(n.slot()) and spells(store.values, store.arena.record(n.slot()), value)
-  unfold store.arena.record(n.slot())
 }
 
 pub proof fn one_form(store: Store, a: Natural, b: Natural) {
@@ -36,7 +33,6 @@ proof fn draft_has_its_form(store: Store, from: Size) {
   }
 
   spelling.spelling_is_unique(lengths)
-  spelling.spelled_bounds(lengths, true)
   spelling.lengths_fit_width(bits.value)
 }
 
@@ -50,7 +46,6 @@ proof fn same_runs_same_value(store: Store, slot: Int, runs: [Natural], value: I
 
   if stored < 0 { return }
   prove spells(store.values, record, stored)
-  unfold spells(store.values, record, stored)
   spelling.runs_spell_their_number(value)
   spelling.runs_spell_their_number(stored)
   if stored == value {
@@ -58,8 +53,6 @@ proof fn same_runs_same_value(store: Store, slot: Int, runs: [Natural], value: I
       one_form(store, record.runs[at], runs[at])
     }
   }
-
-  prove if record.runs == runs { lengths_of(stored) == lengths_of(value) }
 }
 
 // A record spells the same value for as long as its own parts keep theirs.
@@ -71,8 +64,6 @@ proof fn spelling_lasts(before: Values, after: Values, record: Record, value: In
   claim spells(after, record, value)
 
   spelling.lengths_fit_width(value)
-  unfold spells(before, record, value)
-  unfold spells(after, record, value)
 }
 
 proof fn adding_keeps_spellings(before: Store, arena: Arena, slot: Size, value: Int) {
@@ -91,7 +82,6 @@ proof fn adding_keeps_spellings(before: Store, arena: Arena, slot: Size, value: 
   claim before.values.in_slot(slot) == -1 and slot <= before.values.in_slots.size
   claim values.extends(before.values) and are_spelled(values, arena) and refers_back(arena)
 
-  unfold are_spelled(before.values, before.arena)
   prove values.extends(before.values)
   prove every other in 0..arena.entries.size {
     if arena.has(other) { spells(values, arena.record(other), values.in_slots[other]) }
@@ -100,14 +90,12 @@ proof fn adding_keeps_spellings(before: Store, arena: Arena, slot: Size, value: 
   }
 
   spelling.lengths_fit_width(value)
-  unfold spells(before.values, added, value)
   prove every run in added.runs { 0 < before.value(run) <= before.value(added.width) }
   prove every n: Natural {
     if before.holds(n) { marks.is_older(arena, n, added.serial) }
   }
 
   unfold refers_back(before.arena)
-  unfold refers_back(arena)
 }
 
 // The values of just those slots that the arena still has.
@@ -160,7 +148,6 @@ proof fn sweeping_keeps_spellings(before: Store, arena: Arena, is_marked: [Bool]
 
   claim are_spelled(values, arena) and refers_back(arena) and are_distinct(values)
 
-  unfold are_spelled(before.values, before.arena)
   prove every n: Natural {
     values.of(n)
       == if marks.survives(before.arena, is_marked, from_age, n) { before.value(n) } else { -1 }
@@ -168,8 +155,6 @@ proof fn sweeping_keeps_spellings(before: Store, arena: Arena, is_marked: [Bool]
 
   prove every slot in 0..arena.entries.size {
     if arena.has(slot) { spells(values, arena.record(slot), values.in_slots[slot]) }
-  } by {
-    spelling_lasts(before.values, values, before.arena.record(slot), values.in_slots[slot])
   }
 }
 
@@ -212,8 +197,6 @@ proof fn older_numbers_survive(earlier: Store, before: Store, after: Store) {
   claim after.extends(earlier)
   claim if after.arena.by_age.size <= earlier.arena.by_age.size {
     after.arena.runs.size == earlier.arena.runs.size
-  } by {
-    arena.same_count_same_runs(after.arena, earlier.arena)
   }
 
   prove every slot in 0..earlier.values.in_slots.size {
@@ -235,14 +218,5 @@ pub spec fn keeps_stamp(later: Store, earlier: Store, n: Natural) -> Bool {
       } else {
         not later.holds(n) or later.stamp_of(n).serial > earlier.arena.last_serial
       }
-  }
-}
-
-pub proof fn stamps_last(later: Store, earlier: Store, n: Natural) {
-  claim keeps_stamp(later, earlier, n)
-
-  if not n.is_word() {
-    prove earlier.holds(n) == earlier.arena.has(n.slot())
-    prove later.holds(n) == later.arena.has(n.slot())
   }
 }

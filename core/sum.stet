@@ -68,7 +68,6 @@ inline fn Problem.quick_answer(self, _store: Store) -> Natural? {
   proved require @is_in(_store.values)
   claim if result is some(n) { @has_answer(_store.values, n) }
 
-  prove _store.holds(@a) and _store.holds(@b)
   if @b == zero { return @a }
 
   match @operation {

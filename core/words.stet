@@ -57,11 +57,7 @@ pub proof fn word_width(bits: u64) {
   decreases bits
   claim width_of(bits) == bits.bit_width()
 
-  if bits != 0 {
-    word_width(bits >> 1)
-    prove bits.bit_width() == 1 + (bits >> 1).bit_width() by bits
-    unfold width_of(bits)
-  }
+  if bits != 0 { word_width(bits >> 1) }
 }
 
 proof fn highest_run_comes_last(bits: u64) {
@@ -70,10 +66,8 @@ proof fn highest_run_comes_last(bits: u64) {
   claim lengths_of(bits)
     == lengths_of(flipped(bits)) + [bits.bit_width() - flipped(bits).bit_width()]
 
-  word_width(bits)
   word_width(flipped(bits))
   prove flipped(bits) == low_ones(bits.bit_width()) - bits by bits
-  unfold lengths_of(bits)
 }
 
 proof fn flipping_keeps_lowest_top(bits: u64, width: Int) {
@@ -112,9 +106,7 @@ proof fn flipping_keeps_lowest_run(bits: u64) {
   claim lower == 0 or lowest_top(lower) == lowest_top(bits)
   claim lower == 0 or flipped(upper_runs(bits)) == upper_runs(lower)
 
-  prove lower == 0 or bits < low_ones(bits.bit_width()) by bits
   if lower != 0 { flipping_keeps_lowest_top(bits, bits.bit_width()) }
-  flipping_commutes_with_shift(bits, lowest_top(bits))
   flipping_commutes_with_shift(bits >> lowest_top(bits), 1)
 }
 
@@ -143,7 +135,6 @@ proof fn edges_count_runs(bits: u64) {
   claim edges(bits).count_ones() == lengths_of(bits).size
 
   if bits != 0 {
-    prove upper_runs(bits) < bits and edges(bits) != 0 by bits
     prove edges(upper_runs(bits)) == (edges(bits) >> edges(bits).trailing_zeros()) >> 1 by bits
     lowest_one_counts(edges(bits))
     lowest_run_comes_first(bits)

@@ -93,7 +93,6 @@ fn Adder.cross_runs(
   }
 
   for _crossed in 0..count {
-    invariant @is_right(store.values) and store.builds_on(old store)
     invariant out.is_level_with(store, runs) and runs.passed() == (old runs).passed() + _crossed
     invariant out.surplus(store, runs, long_digit, is_a_long) == difference
 

@@ -151,7 +151,6 @@ inline fn Adder.cross(
   }
 
   @write(edit store, edit out, later.digit, rest)
-  prove pow2(start.width + 1) == 2 * pow2(start.width)
   out.carry = later.carry
 }
 
