@@ -111,3 +111,6 @@ of a pool has the numbers that it was copied with, and is another pool for those
 ## Where the proofs are
 core/spelling.stet says what runs mean, core/contents.stet what's always true of a store, and
 core/exact.stet defines the other terms that the claims use.
+
+A program that imports the package proves part of it again, which adds about a minute to its first
+`stet prove`.

@@ -113,19 +113,39 @@ fn times_blocks(
     store.holds(result) and place.gives(blocks.size, value, store.value(result))
   }
 
-  spec values = store.values
   store.scoped((edit inner) => {
-    if blocks is [block] { return times_block(edit inner, n, block, place) }
-
-    half = blocks.size / 2
-    low = times_blocks(edit inner, n, blocks[..half], place)
-    proof halves_have_places(place, values, inner.values, blocks, half)
-    high = times_blocks(edit inner, n, blocks[half..], place_after(place, half))
-    low_width = total_width(edit inner, blocks[..half], place)
-    raised = shift.left(edit inner, high, low_width)
-    proof halves_add_up(place, half, blocks.size, value, inner.value(low), inner.value(high))
-    sum.add(edit inner, low, raised)
+    if blocks is [block] {
+      times_block(edit inner, n, block, place)
+    } else {
+      times_halves(edit inner, n, blocks, place)
+    }
   })
+}
+
+fn times_halves(
+  edit store: Store,
+  n: Natural,
+  blocks: [Block],
+  place: ProofOnly<Place>,
+) -> Natural {
+  spec value = (old store).value(n)
+
+  proved require value >= 0 and place.has(store.values, blocks)
+  claim store.follows(old store, succeeds)
+  claim if succeeds {
+    store.holds(result) and place.gives(blocks.size, value, store.value(result))
+  }
+
+  half = blocks.size / 2
+  proof halves_have_places(place, store.values, store.values, blocks, half)
+  low = times_blocks(edit store, n, blocks[..half], place)
+  proof halves_have_places(place, old store.values, store.values, blocks, half)
+  high = times_blocks(edit store, n, blocks[half..], place_after(place, half))
+  proof halves_have_places(place, old store.values, store.values, blocks, half)
+  low_width = total_width(edit store, blocks[..half], place)
+  raised = shift.left(edit store, high, low_width)
+  proof halves_add_up(place, half, blocks.size, value, store.value(low), store.value(high))
+  sum.add(edit store, low, raised)
 }
 
 fn times_block(edit store: Store, n: Natural, block: Block, place: ProofOnly<Place>) -> Natural {

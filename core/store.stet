@@ -348,7 +348,9 @@ data Checkpoint { age: Size, draft_count: Size, lent: Size }
 // `earlier` is the store as it was at the checkpoint.
 fn Store.roll_back(edit self, to: Checkpoint, kept: [Natural], earlier: ProofOnly<Store>) {
   require to.lent <= @lent
-  claim @lent == to.lent and @arena.runs.size <= old @arena.runs.size
+  claim @lent == to.lent
+    and @drafts.size == to.draft_count
+    and @arena.runs.size <= old @arena.runs.size
   claim every n in kept {
     if (old self).holds(n) { @value(n) == (old self).value(n) }
   }

@@ -70,9 +70,35 @@ proof fn highest_run_comes_last(bits: u64) {
   prove flipped(bits) == low_ones(bits.bit_width()) - bits by bits
 }
 
-proof fn flipping_keeps_lowest_top(bits: u64, width: Int) {
-  require 1 <= width <= 64, bits < low_ones(width), bits != 0
-  claim lowest_top(low_ones(width) ^ bits) == lowest_top(bits) by bits
+// The lemmas below go a bit at a time, since a shift by a variable is slow to prove by bits.
+proof fn lowest_run_grows(bits: u64) {
+  require bits != 0
+  claim lowest_top(bits) == if edges(bits) & 1 == 1 { 0 } else { lowest_top(bits >> 1) + 1 } by bits
+}
+
+proof fn flipping_halves(bits: u64) {
+  claim flipped(bits >> 1) == flipped(bits) >> 1 by bits
+  claim bits <= 1 or edges(flipped(bits)) & 1 == edges(bits) & 1 by bits
+  claim bits <= 1
+    or (flipped(bits) == 0) == (edges(bits) & 1 == 0 and flipped(bits >> 1) == 0) by bits
+}
+
+proof fn flipping_keeps_lowest_top(bits: u64) {
+  require bits != 0
+  decreases bits
+  claim if flipped(bits) == 0 {
+    lowest_top(bits) == width_of(bits) - 1
+  } else {
+    lowest_top(bits) < width_of(bits) - 1 and lowest_top(flipped(bits)) == lowest_top(bits)
+  }
+
+  unfold width_of(bits)
+  if bits > 1 {
+    flipping_keeps_lowest_top(bits >> 1)
+    flipping_halves(bits)
+    lowest_run_grows(bits)
+    if flipped(bits) != 0 { lowest_run_grows(flipped(bits)) }
+  }
 }
 
 proof fn flipping_commutes_with_shift(bits: u64, count: Int) {
@@ -81,7 +107,7 @@ proof fn flipping_commutes_with_shift(bits: u64, count: Int) {
 
   if count > 0 {
     flipping_commutes_with_shift(bits >> 1, count - 1)
-    prove flipped(bits >> 1) == flipped(bits) >> 1 by bits
+    flipping_halves(bits)
     shifts_add(bits, count)
     shifts_add(flipped(bits), count)
   }
@@ -92,10 +118,28 @@ proof fn shifts_add(bits: u64, count: Int) {
   claim (bits >> 1) >> (count - 1) == bits >> count by bits
 }
 
+proof fn shifting_narrows(bits: u64, count: Int) {
+  require 0 <= count < 64
+  decreases count
+  claim width_of(bits >> count) == max(width_of(bits) - count, 0)
+
+  if count > 0 {
+    unfold width_of(bits)
+    shifting_narrows(bits >> 1, count - 1)
+    shifts_add(bits, count)
+  }
+}
+
 proof fn width_of_upper_runs(bits: u64) {
   require bits != 0
-  claim upper_runs(bits).bit_width() == bits.bit_width() - lowest_top(bits) - 1 by bits
-  claim (flipped(bits) == 0) == (upper_runs(bits) == 0) by bits
+  claim upper_runs(bits).bit_width() == bits.bit_width() - lowest_top(bits) - 1
+  claim (flipped(bits) == 0) == (upper_runs(bits) == 0)
+
+  flipping_keeps_lowest_top(bits)
+  shifting_narrows(bits, lowest_top(bits))
+  shifting_narrows(bits >> lowest_top(bits), 1)
+  word_width(bits)
+  word_width(upper_runs(bits))
 }
 
 proof fn flipping_keeps_lowest_run(bits: u64) {
@@ -106,7 +150,8 @@ proof fn flipping_keeps_lowest_run(bits: u64) {
   claim lower == 0 or lowest_top(lower) == lowest_top(bits)
   claim lower == 0 or flipped(upper_runs(bits)) == upper_runs(lower)
 
-  if lower != 0 { flipping_keeps_lowest_top(bits, bits.bit_width()) }
+  flipping_keeps_lowest_top(bits)
+  flipping_commutes_with_shift(bits, lowest_top(bits))
   flipping_commutes_with_shift(bits >> lowest_top(bits), 1)
 }
 
@@ -125,9 +170,22 @@ proof fn lowest_run_comes_first(bits: u64) {
   }
 }
 
+proof fn lowest_bit_counts(bits: u64) {
+  require bits != 0
+  claim bits.count_ones() == Int(bits & 1) + (bits >> 1).count_ones()
+  claim bits.trailing_zeros() == if bits & 1 == 1 { 0 } else { (bits >> 1).trailing_zeros() + 1 }
+}
+
 proof fn lowest_one_counts(bits: u64) {
   require bits != 0
+  decreases bits
   claim bits.count_ones() == 1 + ((bits >> bits.trailing_zeros()) >> 1).count_ones()
+
+  lowest_bit_counts(bits)
+  if bits & 1 == 0 {
+    lowest_one_counts(bits >> 1)
+    shifts_add(bits, bits.trailing_zeros())
+  }
 }
 
 proof fn edges_count_runs(bits: u64) {
