@@ -85,8 +85,6 @@ proof fn next_edge(edges: u64, limbs: [u64], at: Int, width: Int) {
   claim bit_at(limbs, top) != digit
     and low_bits(limbs, top) == low_bits(limbs, width).with_run(digit, top - width)
 
-  prove is_edge(limbs, top - 1) and top > width
-
   one_run(limbs, width, top)
 }
 

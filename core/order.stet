@@ -16,7 +16,6 @@ pub fn compare(store: Store, a: Natural, b: Natural) -> Int {
   claim result == sign_of(store.value(a) - store.value(b))
 
   if a == b { return 0 }
-  proof one_form(store, a, b)
 
   var left = a, right = b
   while not left.is_word() and not right.is_word() {

@@ -82,7 +82,6 @@ proof fn adding_keeps_spellings(before: Store, arena: Arena, slot: Size, value: 
   claim before.values.in_slot(slot) == -1 and slot <= before.values.in_slots.size
   claim values.extends(before.values) and are_spelled(values, arena) and refers_back(arena)
 
-  prove values.extends(before.values)
   prove every other in 0..arena.entries.size {
     if arena.has(other) { spells(values, arena.record(other), values.in_slots[other]) }
   } by {
@@ -90,7 +89,6 @@ proof fn adding_keeps_spellings(before: Store, arena: Arena, slot: Size, value: 
   }
 
   spelling.lengths_fit_width(value)
-  prove every run in added.runs { 0 < before.value(run) <= before.value(added.width) }
   prove every n: Natural {
     if before.holds(n) { marks.is_older(arena, n, added.serial) }
   }
