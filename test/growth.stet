@@ -7,26 +7,35 @@ import random
 const max_nodes = 100_000_000
 
 fn main() {
-  expect_linear("a sum of towers 64 high, with wide tops", 100, size => add_wide_tops(64, size))
+  check_wide_tops()
+  check_tall_lengths()
 }
 
-// The larger input is 32 times the smaller, so a quadratic method takes 1,000 times as long on it.
-// Caches and logarithms account for some of what's allowed.
-const scale = 32
-const max_slowdown = 200
-
-// A busy machine can spoil a timing, so it only fails if every try is too slow.
+// A busy machine can spoil a timing, so a check only fails if every try is too slow.
 const tries = 3
 
-fn expect_linear<E>(name: Str, size: Size, time: fn(Size) -> Duration fails E) fails E {
+// `time` takes a parameter of the input, and returns how long the work took.
+fn expect_slowdown<E>(
+  name: Str,
+  from: Size,
+  to: Size,
+  at_most: Int,
+  time: fn(Size) -> Duration fails E,
+) fails E {
   for try_number in 1..=tries {
-    small = time(size)
-    large = time(size * scale)
-    if large <= small * max_slowdown { return }
+    before = time(from)
+    after = time(to)
+    if after <= before * at_most { return }
     if try_number == tries {
-      panic("{name} took {small}, and {large} at {scale} times the size")
+      panic("{name} took {before} for {from}, but {after} for {to}")
     }
   }
+}
+
+// A quadratic method takes 1,000 times as long on 32 times the input. What's allowed leaves room
+// for caches and logarithms.
+fn expect_linear<E>(name: Str, size: Size, time: fn(Size) -> Duration fails E) fails E {
+  expect_slowdown(name, from: size, to: 32 * size, at_most: 200, time)
 }
 
 fn timed<E>(work: fn() fails E) -> Duration fails E {
@@ -55,4 +64,34 @@ fn add_wide_tops(height: Size, size: Size) -> Duration {
   a = pool.tower(height, top: striped(edit pool, edit rng, size, least))
   b = pool.tower(height, top: striped(edit pool, edit rng, size, least))
   timed(() => _ = pool.add(a, b))
+}
+
+// A wide number costs the same at whatever level of a tower it is.
+fn check_wide_tops() {
+  expect_linear("a sum of towers with wide tops", 100, size => add_wide_tops(64, size))
+  for height in 2..=130 {
+    expect_slowdown("a sum, by its towers' height", from: 1, to: height, at_most: 8, level => {
+      add_wide_tops(level, 200)
+    })
+  }
+}
+
+// Returns the sum of `count` towers, whose tops count up from `top`.
+// allow(may-not-terminate): each call gets about half of the towers.
+fn sum_of_towers(edit pool: Pool, height: Size, top: Int, count: Size) -> Giant {
+  if count == 1 { return pool.tower(height, top: giant.of(top)) }
+
+  half = count / 2
+  low = sum_of_towers(edit pool, height, top, half)
+  pool.add(low, sum_of_towers(edit pool, height, top + half, count - half))
+}
+
+// Each of a wide number's lengths can be a different tower, and costs in proportion to its height.
+fn check_tall_lengths() {
+  expect_slowdown("a sum of many towers", from: 35, to: 70, at_most: 8, height => {
+    var pool = Pool(max_nodes)
+    a = sum_of_towers(edit pool, height, top: 100, count: 1000)
+    b = pool.shl(a, giant.of(1))
+    timed(() => _ = pool.add(a, b))
+  })
 }
