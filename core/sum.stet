@@ -81,6 +81,12 @@ inline fn Problem.quick_answer(self, _store: Store) -> Natural? {
 
 fn Problem.is_flat(self, store: Store) -> Bool { is_flat(store, @a) and is_flat(store, @b) }
 
+fn Problem.run_count(self, store: Store) -> Int {
+  proved require @is_in(store.values)
+
+  Runs(store, @a).remaining() + Runs(store, @b).remaining()
+}
+
 fn Problem.flat_answer(self, edit store: Store) -> Natural {
   proved require @is_in(store.values)
 
@@ -105,7 +111,9 @@ inline fn solve(edit store: Store, problem: Problem) -> Natural {
 
   store.scoped((edit inner) => {
     var adder = Adder {}
-    adder.solve(edit inner, problem)
+    adder.solve(edit inner, problem) catch Postponed(_) {
+      panic("the first call waits for every problem")
+    }
   })
 }
 
@@ -118,7 +126,7 @@ type Adder {
   // Whether the first of a pair is the lesser. An entry is charged as one node.
   orders: Map<(Natural, Natural), Bool> = Map(),
 
-  depth: Size = 0,
+  caller: Caller = Caller { depth: 0, waits_below: Int.max_value() },
   postponed: List<Problem> = [],  // Each is needed by the one before it.
 }
 
@@ -157,36 +165,52 @@ proof fn tables_stay_right(
   }
 }
 
-// A tower can be taller than the stack is deep. So a problem at this depth is postponed: the calls
-// above it are abandoned, it's solved by itself, and they're run again and find its answer.
+// A tower can be taller than the stack is deep. So a problem at this depth is postponed, along with
+// the calls that led to it. They're abandoned, and then run again one by one, the deepest first.
 const max_nesting = 64
 
 data Postponed {}
 
+// The call that needs a problem's answer. Abandoning a wide call for each of its lengths would take
+// quadratic time. So once it's run again, it waits for the postponed problems that have under half
+// of its runs. Calls that wait are ever narrower, so they can't fill the stack.
+data Caller { depth: Size, waits_below: Int }
+
+// allow(may-not-terminate): the depth stops at `max_nesting`.
 fn Adder.solve(edit self, edit store: Store, goal: Problem) -> Natural {
   proved require @is_right(store.values) and goal.is_in(store.values)
   claim @is_right(store.values) and store.follows(old store, succeeds)
   claim if succeeds { goal.has_answer(store.values, result) }
 
+  caller = @caller
+  earlier_count = @postponed.size
   draft_count = store.drafts.size
+  var is_retry = false
   loop {
     invariant @is_right(store.values) and store.follows(old store, true)
 
-    @depth = 0
-    postponed = @postponed.last()
+    postponed = @postponed[earlier_count..].last()
     current = postponed else goal
+    run_count = if is_retry { current.run_count(store) } else { 0 }
+    if caller.depth == max_nesting or (is_retry and run_count >= caller.waits_below) {
+      @postponed.insert(earlier_count, goal)
+      fail Postponed {}
+    }
+
+    @caller = Caller { depth: caller.depth + 1, waits_below: run_count / 2 }
     found = @work_out(edit store, current) catch Postponed(_) {
       store.drop_drafts(draft_count)
+      is_retry = true
       continue
     }
 
+    @caller = caller
     if postponed is none { return found }
     _ = @postponed.pop()
     @remember(edit store, current, found)
   }
 }
 
-// allow(may-not-terminate): the depth stops at `max_nesting`.
 fn Adder.answer(edit self, edit store: Store, problem: Problem) -> Natural {
   proved require @is_right(store.values) and problem.is_in(store.values)
   claim @is_right(store.values) and store.follows(old store, succeeds)
@@ -195,14 +219,8 @@ fn Adder.answer(edit self, edit store: Store, problem: Problem) -> Natural {
   if problem.quick_answer(store) is some(answer) { return answer }
   if problem.is_flat(store) { return problem.flat_answer(edit store) }
   if @answers.get(problem) is some(answer) { return answer }
-  if @depth == max_nesting {
-    @postponed.push(problem)
-    fail Postponed {}
-  }
 
-  @depth += 1
-  found = @work_out(edit store, problem)
-  @depth -= 1
+  found = @solve(edit store, problem)
   @remember(edit store, problem, found)
   found
 }
