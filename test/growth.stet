@@ -9,6 +9,7 @@ const max_nodes = 100_000_000
 fn main() {
   check_wide_tops()
   check_tall_lengths()
+  check_ragged_towers()
 }
 
 // A busy machine can spoil a timing, so a check only fails if every try is too slow.
@@ -94,4 +95,24 @@ fn check_tall_lengths() {
     b = pool.shl(a, giant.of(1))
     timed(() => _ = pool.add(a, b))
   })
+}
+
+// Each level is factor * 2^below + offset.
+fn ragged_tower(edit pool: Pool, height: Size, factor: Int, offset: Int) -> Giant {
+  var n = giant.of(100)
+  for _ in 0..height {
+    n = pool.add(pool.shl(giant.of(factor), n), giant.of(offset))
+  }
+
+  n
+}
+
+fn print_ragged_tower(height: Size, factor: Int, offset: Int) -> Duration {
+  var pool = Pool(max_nodes)
+  n = ragged_tower(edit pool, height, factor, offset)
+  timed(() => _ = pool.text(n))
+}
+
+fn check_ragged_towers() {
+  expect_linear("printing a tower", 50, height => print_ragged_tower(height, factor: 7, offset: -1))
 }
