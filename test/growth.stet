@@ -114,5 +114,11 @@ fn print_ragged_tower(height: Size, factor: Int, offset: Int) -> Duration {
 }
 
 fn check_ragged_towers() {
-  expect_linear("printing a tower", 50, height => print_ragged_tower(height, factor: 7, offset: -1))
+  for factor in [1, 3, 7] {
+    for offset in -3..=3 {
+      expect_linear("printing a tower of {factor}*2^below + {offset}", 50, height => {
+        print_ragged_tower(height, factor, offset)
+      })
+    }
+  }
 }

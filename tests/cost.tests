@@ -65,3 +65,21 @@ test "towers are added up and taken away in any order, with nodes in proportion 
 
   expect total == giant.of(0)
 }
+
+// Each level is factor * 2^(below + lift) + offset.
+fn build_tower(edit pool: Pool, factor: Int, lift: Int, offset: Int) {
+  var n = giant.of(100)
+  for _ in 0..2 * steps {
+    power = pool.shl(giant.of(factor), pool.add(n, giant.of(lift)))
+    n = pool.add(power, giant.of(offset))
+  }
+}
+
+test "a new level of a tower takes no scratch nodes for the levels below it" {
+  (factor, lift, offset) = (each(1, 3, 7), each(-3..=3), each(-4..=5))
+  var roomy = Pool(max_nodes: 1_000_000)
+  build_tower(edit roomy, factor, lift, offset)
+
+  var pool = Pool(max_nodes: roomy.node_count() + steps)
+  expect build_tower(edit pool, factor, lift, offset) succeeds
+}
