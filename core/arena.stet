@@ -112,6 +112,13 @@ pub proof fn arenas_keep_extending(last: Arena, middle: Arena, first: Arena) {
   claim if last.extends(middle) and middle.extends(first) { last.extends(first) }
 }
 
+// Says whether `n` is a word, or was already stored when `since` was the last serial.
+pub fn Arena.has_had(self, n: Natural, since: Int) -> Bool {
+  if n.is_word() { return true }
+  entry = @entries.get(n.slot()) else return false
+  entry.start < entry.end and entry.serial <= since
+}
+
 pub fn Arena.runs_in(self, slot: Int) -> [Natural] {
   claim result == @record(slot).runs
 

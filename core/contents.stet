@@ -4,7 +4,6 @@ import ./arena { Arena, Record }
 import ./hashing { hash_of }
 import ./index { Index }
 import ./natural { Natural, max_word }
-import ./neighbors { Neighbors }
 import ./spelling { are_positive, lengths_of, width_of }
 import ./values { Values }
 
@@ -40,18 +39,6 @@ pub spec fn are_indexed(values: Values, index: Index) -> Bool {
   every slot: Int {
     value = values.in_slot(slot)
     if value >= 0 { index.hash_in(slot) == hash_of(value) } else { index.hash_in(slot) is none }
-  }
-}
-
-pub spec fn differ_by_one(values: Values, neighbors: Neighbors) -> Bool {
-  opaque
-
-  every lower: Int {
-    every upper: Int {
-      if neighbors.has(lower, upper) {
-        values.in_slot(lower) >= 0 and values.in_slot(upper) == values.in_slot(lower) + 1
-      }
-    }
   }
 }
 

@@ -6,14 +6,13 @@
 part store_proofs
 
 import ./arena { Arena, Entry, Record }
-import ./contents {
-  Drafted, are_distinct, are_drafted, are_indexed, are_spelled, differ_by_one, spells,
-}
+import ./column { Operation }
+import ./contents { Drafted, are_distinct, are_drafted, are_indexed, are_spelled, spells }
 import ./hashing { hash_of, hash_of_runs }
 import ./index { Index }
 import ./marks { mark_needed, refers_back }
 import ./natural { Natural, in_slot, max_word, no_slot, word }
-import ./neighbors { Neighbors }
+import ./recent { Recent }
 import ./spelling { lengths_of, spelled, width_of }
 import ./values { Values }
 import ./words
@@ -37,7 +36,7 @@ pub type Store {
   lent: Size = 0,  // These nodes stand for scratch space that an operation keeps elsewhere.
   pub readonly arena: Arena = Arena.new(),
   index: Index = Index.new(),
-  neighbors: Neighbors = Neighbors.new(),
+  recent: Recent = Recent.new(),
   marks: List<Bool> = [],  // One for each slot. They only mean anything during `keep_only`.
   pub readonly values: ProofOnly<Values> = proof_only(Values {}),
   pub readonly drafted: ProofOnly<Drafted> = proof_only(Drafted {}),
@@ -46,7 +45,7 @@ pub type Store {
   claim are_spelled(@values, @arena) and refers_back(@arena)
   claim are_distinct(@values)
   claim are_indexed(@values, @index)
-  claim differ_by_one(@values, @neighbors)
+  claim @recent.is_right(@arena, @values)
   claim @drafted.lengths.size == @drafts.size and are_drafted(@values, @drafts, @drafted.lengths)
   claim every method except [scoped] { @max_nodes == old @max_nodes }
 
@@ -120,23 +119,20 @@ pub fn Store.has(self, n: Natural, stamp: Stamp) -> Bool {
   entry.start < entry.end and @stamp(n) == stamp
 }
 
-// Records that `upper` is `lower` + 1, for as long as both are stored. It doesn't keep either
-// alive.
-pub fn Store.set_neighbors(edit self, lower: Natural, upper: Natural) {
-  proved require @holds(lower) and @value(upper) == @value(lower) + 1
+// Notes the answer to a sum or a difference. It doesn't keep any of the three numbers alive.
+pub fn Store.note(edit self, operation: Operation, a: Natural, b: Natural, answer: Natural) {
+  proved require @holds(answer) and @value(answer) == operation.of(@value(a), @value(b))
 
-  if lower.is_word() { return }
-  @neighbors.add(lower.slot(), upper.slot())
+  @recent.put(@arena, operation, a, b, answer)
 }
 
-// Returns n + 1 or n - 1, if that has been recorded.
-pub fn Store.neighbor(self, n: Natural, is_upper: Bool) -> Natural? {
-  claim if result is some(found) {
-    @holds(found) and @value(found) == @value(n) + if is_upper { 1 } else { -1 }
+// Returns an answer that was noted, unless it has been forgotten.
+pub fn Store.recall(self, operation: Operation, a: Natural, b: Natural) -> Natural? {
+  claim if result is some(n) {
+    @holds(n) and @value(n) == operation.of(@value(a), @value(b))
   }
 
-  if n.is_word() { return none }
-  in_slot(try @neighbors.get(n.slot(), is_upper))
+  @recent.get(@arena, operation, a, b)
 }
 
 pub fn Store.room(self) -> Int { @max_nodes - @arena.runs.size - @drafts.size - @lent }
@@ -228,6 +224,7 @@ fn Store.intern(edit self, from: Size, width: Natural) -> Natural {
   @drafted = proof_only(Drafted { lengths: @drafted.lengths[..from] })
   @values = proof_only(@values.with_value(slot, value))
   proof adding_keeps_spellings(old self, @arena, slot, value)
+  proof recent.notes_last(@recent, @arena, @values, old @arena, old @values)
   in_slot(slot)
 }
 
@@ -384,10 +381,11 @@ pub fn Store.keep_only(edit self, roots: [Natural], from_age: Size = 0) {
 
   @marks.grow_to(@arena.entries.size, false)
   mark_needed(@arena, edit @marks, roots, @drafts, from_age)
-  forget_unmarked(@arena, @marks, from_age, edit @index, edit @neighbors)
+  forget_unmarked(@arena, @marks, from_age, edit @index)
   @arena.sweep(@marks, from_age)
   @values = proof_only(still_in(@arena, @values))
   proof sweeping_keeps_spellings(old self, @arena, @marks, from_age)
+  proof recent.notes_last(@recent, @arena, @values, old @arena, old @values)
 }
 
 // It has no number that `whole` doesn't have, with the same value and stamp.
@@ -399,41 +397,14 @@ pub spec fn Store.is_part_of(self, whole: Store) -> Bool {
   }
 }
 
-fn forget_unmarked(
-  arena: Arena,
-  is_marked: [Bool],
-  from_age: Size,
-  edit index: Index,
-  edit neighbors: Neighbors,
-) {
+fn forget_unmarked(arena: Arena, is_marked: [Bool], from_age: Size, edit index: Index) {
   require from_age <= arena.by_age.size
-  claim have_forgotten(
-    arena,
-    is_marked,
-    from_age,
-    arena.by_age.size,
-    old index,
-    index,
-    old neighbors,
-    neighbors,
-  )
+  claim has_forgotten(arena, is_marked, from_age, arena.by_age.size, old index, index)
 
   for age in from_age..arena.by_age.size {
-    invariant have_forgotten(
-      arena,
-      is_marked,
-      from_age,
-      age,
-      old index,
-      index,
-      old neighbors,
-      neighbors,
-    )
+    invariant has_forgotten(arena, is_marked, from_age, age, old index, index)
 
     slot = arena.by_age[age]
-
-    if is_marked[slot] { continue }
-    index.remove(slot)
-    neighbors.forget(slot)
+    if not is_marked[slot] { index.remove(slot) }
   }
 }

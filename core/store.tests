@@ -111,15 +111,16 @@ test "kept numbers are found again, whatever is freed around them" (steps: List<
   }
 }
 
-test "neighbors forget each other when either is freed" {
+test "a noted sum is forgotten when one of its numbers is freed, whatever takes the slot" {
   var store = Store.new(10)
-  lower = store.spell([99])
-  upper = store.spell([99, 1])
-  store.set_neighbors(lower, upper)
-  expect store.neighbor(lower, is_upper: true) == upper
-  expect store.neighbor(upper, is_upper: false) == lower
+  a = store.spell([99])
+  b = store.spell([99, 1])
+  total = store.spell([100])
+  store.note(:add, a, b, total)
+  expect store.recall(:add, a, b) == total and store.recall(:subtract, a, b) is none
 
-  kept = each(lower, upper)
-  store.keep_only([kept])
-  expect store.neighbor(kept, is_upper: each(true, false)) is none
+  freed = each(a, b, total)
+  store.keep_only([a, b, total].filter(n => n != freed))
+  expect store.recall(:add, a, b) is none
+  expect store.spell([98]) == freed and store.recall(:add, a, b) is none
 }

@@ -161,33 +161,22 @@ spec fn is_swept(arena: Arena, is_marked: [Bool], from_age: Int, to_age: Int, sl
   arena.has(slot) and from_age <= arena.age(slot) < to_age and is_marked.get(slot) != true
 }
 
-spec fn have_forgotten(
+spec fn has_forgotten(
   arena: Arena,
   is_marked: [Bool],
   from_age: Int,
   to_age: Int,
   old_index: Index,
   index: Index,
-  old_neighbors: Neighbors,
-  neighbors: Neighbors,
 ) -> Bool {
-  (every slot: Int {
+  every slot: Int {
     index.hash_in(slot)
       == if is_swept(arena, is_marked, from_age, to_age, slot) {
         none
       } else {
         old_index.hash_in(slot)
       }
-  })
-    and every lower: Int {
-      every upper: Int {
-        if neighbors.has(lower, upper) {
-          old_neighbors.has(lower, upper)
-            and not is_swept(arena, is_marked, from_age, to_age, lower)
-            and not is_swept(arena, is_marked, from_age, to_age, upper)
-        }
-      }
-    }
+  }
 }
 
 proof fn older_numbers_survive(earlier: Store, before: Store, after: Store) {

@@ -225,25 +225,17 @@ fn Adder.answer(edit self, edit store: Store, problem: Problem) -> Natural {
   found
 }
 
-// Adding or subtracting 1 can ripple through every level of a tower, and each new level needs that
-// done for its width. So these answers outlive the Adder, or building a tower would be quadratic.
+// Even adding 2 can ripple through every level of a tower, and building or printing one does that
+// for each level. So answers outlive the Adder where they can, or those would take quadratic time.
 fn Adder.work_out(edit self, edit store: Store, problem: Problem) -> Natural {
   proved require @is_right(store.values) and problem.is_in(store.values)
   claim @is_right(store.values) and store.follows(old store, succeeds)
   claim if succeeds { problem.has_answer(store.values, result) }
 
-  is_add = problem.operation == :add
-  (n, change) = if is_add and problem.a == one {
-    (problem.b, problem.a)
-  } else {
-    (problem.a, problem.b)
-  }
-
-  if change != one { return @carry_across(edit store, problem) }
-  if store.neighbor(n, is_upper: is_add) is some(known) { return known }
+  if store.recall(problem.operation, problem.a, problem.b) is some(known) { return known }
 
   found = @carry_across(edit store, problem)
-  if is_add { store.set_neighbors(n, found) } else { store.set_neighbors(found, n) }
+  store.note(problem.operation, problem.a, problem.b, found)
   found
 }
 
