@@ -10,33 +10,26 @@ fn main() {
   check_wide_tops()
   check_tall_lengths()
   check_ragged_towers()
+  check_shifts()
 }
 
 // A busy machine can spoil a timing, so a check only fails if every try is too slow.
 const tries = 3
 
-// `time` takes a parameter of the input, and returns how long the work took.
-fn expect_slowdown<E>(
-  name: Str,
-  from: Size,
-  to: Size,
-  at_most: Int,
-  time: fn(Size) -> Duration fails E,
-) fails E {
+// `measure` returns how long some comparable work took, and then how long the work in question did.
+fn expect_within<E>(name: Str, times: Int, measure: fn() -> (Duration, Duration) fails E) fails E {
   for try_number in 1..=tries {
-    before = time(from)
-    after = time(to)
-    if after <= before * at_most { return }
-    if try_number == tries {
-      panic("{name} took {before} for {from}, but {after} for {to}")
-    }
+    (usual, took) = measure()
+    limit = usual * times
+    if took <= limit { return }
+    if try_number == tries { panic("{name} took {took}, and the limit was {limit}") }
   }
 }
 
 // A quadratic method takes 1,000 times as long on 32 times the input. What's allowed leaves room
 // for caches and logarithms.
 fn expect_linear<E>(name: Str, size: Size, time: fn(Size) -> Duration fails E) fails E {
-  expect_slowdown(name, from: size, to: 32 * size, at_most: 200, time)
+  expect_within(name, times: 200, () => (time(size), time(32 * size)))
 }
 
 fn timed<E>(work: fn() fails E) -> Duration fails E {
@@ -71,9 +64,8 @@ fn add_wide_tops(height: Size, size: Size) -> Duration {
 fn check_wide_tops() {
   expect_linear("a sum of towers with wide tops", 100, size => add_wide_tops(64, size))
   for height in 2..=130 {
-    expect_slowdown("a sum, by its towers' height", from: 1, to: height, at_most: 8, level => {
-      add_wide_tops(level, 200)
-    })
+    name = "a sum of towers {height} high"
+    expect_within(name, times: 8, () => (add_wide_tops(1, 200), add_wide_tops(height, 200)))
   }
 }
 
@@ -87,14 +79,20 @@ fn sum_of_towers(edit pool: Pool, height: Size, top: Int, count: Size) -> Giant 
   pool.add(low, sum_of_towers(edit pool, height, top + half, count - half))
 }
 
+fn add_tall_lengths(height: Size) -> Duration {
+  var pool = Pool(max_nodes)
+  a = sum_of_towers(edit pool, height, top: 100, count: 1000)
+  b = pool.shl(a, giant.of(1))
+  timed(() => _ = pool.add(a, b))
+}
+
 // Each of a wide number's lengths can be a different tower, and costs in proportion to its height.
 fn check_tall_lengths() {
-  expect_slowdown("a sum of many towers", from: 35, to: 70, at_most: 8, height => {
-    var pool = Pool(max_nodes)
-    a = sum_of_towers(edit pool, height, top: 100, count: 1000)
-    b = pool.shl(a, giant.of(1))
-    timed(() => _ = pool.add(a, b))
-  })
+  expect_within(
+    "a sum of many towers",
+    times: 8,
+    () => (add_tall_lengths(35), add_tall_lengths(70)),
+  )
 }
 
 // Each level is factor * 2^below + offset.
@@ -121,4 +119,21 @@ fn check_ragged_towers() {
       })
     }
   }
+}
+
+// Each works on a copy of the pool, so that it can't use what the other has left there.
+fn add_power(take pool: Pool, n: Giant, exponent: Giant) -> Duration {
+  timed(() => _ = pool.add(n, pool.power_of_two(exponent)))
+}
+
+fn shift_right(take pool: Pool, n: Giant, count: Giant) -> Duration {
+  timed(() => _ = pool.shr(n, count))
+}
+
+// Adding 2^count has to find the same bit that a shift by `count` does.
+fn check_shifts() {
+  var pool = Pool(max_nodes), n = giant.of(3)
+  for _ in 0..300 { n = pool.sub(pool.power_of_two(n), n) }
+  count = pool.sub(pool.bit_length(n), giant.of(64))
+  expect_within("a shift", times: 6, () => (add_power(pool, n, count), shift_right(pool, n, count)))
 }
