@@ -130,10 +130,31 @@ fn shift_right(take pool: Pool, n: Giant, count: Giant) -> Duration {
   timed(() => _ = pool.shr(n, count))
 }
 
-// Adding 2^count has to find the same bit that a shift by `count` does.
+type Sequence = power_minus | power_plus | towers
+
+fn next(edit pool: Pool, sequence: Sequence, n: Giant, step: Size) -> Giant {
+  match sequence {
+    :power_minus => pool.sub(pool.power_of_two(n), n)
+    :power_plus => pool.add(pool.power_of_two(n), n)
+    :towers => pool.add(n, pool.tower(step))
+  }
+}
+
+// Adding 2^count has to find the same bit that a shift by `count` does, wherever that is.
 fn check_shifts() {
-  var pool = Pool(max_nodes), n = giant.of(3)
-  for _ in 0..300 { n = pool.sub(pool.power_of_two(n), n) }
-  count = pool.sub(pool.bit_length(n), giant.of(64))
-  expect_within("a shift", times: 6, () => (add_power(pool, n, count), shift_right(pool, n, count)))
+  for sequence in Sequence.all {
+    var pool = Pool(max_nodes), n = giant.of(3), counts = List<Giant>()
+    for step in 1..=300 {
+      n = next(edit pool, sequence, n, step)
+      if step % 100 == 0 { counts.push(pool.sub(pool.bit_length(n), giant.of(64))) }
+    }
+
+    for count in counts {
+      for signed in [n, n.neg()] {
+        expect_within("a shift of {sequence}", times: 6, () => {
+          (add_power(pool, signed, count), shift_right(pool, signed, count))
+        })
+      }
+    }
+  }
 }
