@@ -8,7 +8,7 @@ import ./order { compare }
 import ./runs { Runs }
 import ./spelling { Bits, high_runs, lengths_of, low_runs, spelled, width_of }
 import ./store { Store }
-import ./sum
+import ./sum { Adder }
 
 // The result's width is a word, and there's room for another copy of the runs.
 pub spec fn is_sure_to_fit(n: Int, added_bits: Int, room: Int) -> Bool {
@@ -158,16 +158,17 @@ fn skip_groups(edit store: Store, edit runs: Runs, count: Natural) -> Natural {
     store.holds(result) and store.value(result) == store.value(count) - runs.done().width
   }
 
-  var ahead = runs, skipped = zero
+  // Each total has much in common with the last, so one Adder makes them all.
+  var ahead = runs, skipped = zero, adder = Adder()
   while skipped != count {
     invariant store.follows(old store, true) and identical(ahead, runs)
     invariant runs.is_in(store) and runs.number == old runs.number
-    invariant store.value(skipped) == runs.done().width
+    invariant store.value(skipped) == runs.done().width and adder.is_right(store.values)
 
     group = next_group(store, edit ahead)
-    if compare(store, group, count) > 0 { break }
-    total = sum.add(edit store, skipped, group)
-    if compare(store, total, count) > 0 { break }
+    if adder.is_less(edit store, count, group) { break }
+    total = adder.add(edit store, skipped, group)
+    if adder.is_less(edit store, count, total) { break }
     runs = ahead
     skipped = total
   }

@@ -110,15 +110,14 @@ inline fn solve(edit store: Store, problem: Problem) -> Natural {
   if problem.is_flat(store) { return problem.flat_answer(edit store) }
 
   store.scoped((edit inner) => {
-    var adder = Adder {}
-    adder.solve(edit inner, problem) catch Postponed(_) {
-      panic("the first call waits for every problem")
-    }
+    var adder = Adder()
+    adder.outermost_answer(edit inner, problem)
   })
 }
 
-// The state of one sum or difference, including the arithmetic on its lengths.
-type Adder {
+// The state of one sum or difference, including the arithmetic on its lengths. Related sums can
+// share one, so that they share that arithmetic. Its scratch numbers last until the scope ends.
+pub type Adder {
   // Each level of a tower asks the same few questions of the level below, several times over, so
   // without this the work would be exponential in the height. An entry is charged as one node.
   answers: Map<Problem, Natural> = Map(),
@@ -130,8 +129,24 @@ type Adder {
   postponed: List<Problem> = [],  // Each is needed by the one before it.
 }
 
+pub fn Adder.new() -> Adder {
+  claim every values: Values { result.is_right(values) }
+
+  Adder {}
+}
+
+pub fn Adder.add(edit self, edit store: Store, a: Natural, b: Natural) -> Natural {
+  proved require @is_right(store.values) and store.holds(a) and store.holds(b)
+  claim @is_right(store.values) and store.follows(old store, succeeds)
+  claim if succeeds {
+    store.holds(result) and store.value(result) == store.value(a) + store.value(b)
+  }
+
+  @outermost_answer(edit store, Problem { operation: :add, a, b })
+}
+
 // All that it remembers is true.
-spec fn Adder.is_right(self, values: Values) -> Bool {
+pub spec fn Adder.is_right(self, values: Values) -> Bool {
   are_right(@answers, @orders, @postponed, values)
 }
 
@@ -211,6 +226,14 @@ fn Adder.solve(edit self, edit store: Store, goal: Problem) -> Natural {
   }
 }
 
+fn Adder.outermost_answer(edit self, edit store: Store, problem: Problem) -> Natural {
+  proved require @is_right(store.values) and problem.is_in(store.values)
+
+  @answer(edit store, problem) catch Postponed(_) {
+    panic("the outermost caller waits for every problem")
+  }
+}
+
 fn Adder.answer(edit self, edit store: Store, problem: Problem) -> Natural {
   proved require @is_right(store.values) and problem.is_in(store.values)
   claim @is_right(store.values) and store.follows(old store, succeeds)
@@ -252,7 +275,7 @@ fn Adder.remember(edit self, edit store: Store, problem: Problem, answer: Natura
 const levels_per_order = 16
 
 // Comparing two towers afresh at each of their levels would take time quadratic in their height.
-fn Adder.is_less(edit self, edit store: Store, a: Natural, b: Natural) -> Bool {
+pub fn Adder.is_less(edit self, edit store: Store, a: Natural, b: Natural) -> Bool {
   proved require @is_right(store.values) and store.holds(a) and store.holds(b)
   claim @is_right(store.values)
   claim if succeeds { result == (store.value(a) < store.value(b)) }
