@@ -1,6 +1,7 @@
 // Checks that the built package's time grows about as fast as its input does. This is for work that
 // takes no nodes, which the tight budgets in tests/cost.tests can't see.
 
+import big
 import giant { Giant, Pool }
 import random
 
@@ -11,6 +12,7 @@ fn main() {
   check_tall_lengths()
   check_ragged_towers()
   check_shifts()
+  check_products()
 }
 
 // A busy machine can spoil a timing, so a check only fails if every try is too slow.
@@ -157,4 +159,18 @@ fn check_shifts() {
       }
     }
   }
+}
+
+// Returns 3^exponent, whose runs are short.
+fn dense(edit pool: Pool, exponent: Size) -> Giant {
+  pool.from_big(big.Integer.from_int(3).pow(exponent))
+}
+
+fn check_products() {
+  expect_linear("a product of a shifted number", 300, exponent => {
+    var pool = Pool(max_nodes)
+    n = dense(edit pool, exponent)
+    shifted = pool.shl(n, pool.tower(6))
+    timed(() => _ = pool.mul(shifted, n))
+  })
 }
