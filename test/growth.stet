@@ -161,16 +161,32 @@ fn check_shifts() {
   }
 }
 
-// Returns 3^exponent, whose runs are short.
-fn dense(edit pool: Pool, exponent: Size) -> Giant {
-  pool.from_big(big.Integer.from_int(3).pow(exponent))
+// Where a long run is, among many short ones.
+type Layout = nowhere | zeros_below | zeros_above | ones_above | zeros_between
+
+fn laid_out(edit pool: Pool, layout: Layout, exponent: Size, length: Giant) -> Giant {
+  n = pool.from_big(big.Integer.from_int(3).pow(exponent))
+  match layout {
+    :nowhere => n
+    :zeros_below => pool.shl(n, length)
+    :zeros_above => pool.add(pool.power_of_two(length), n)
+    :ones_above => pool.sub(pool.power_of_two(length), n)
+    :zeros_between => pool.add(pool.shl(n, length), n)
+  }
 }
 
+fn multiply(first: Layout, second: Layout, exponent: Size) -> Duration {
+  var pool = Pool(max_nodes)
+  a = laid_out(edit pool, first, exponent, length: pool.tower(6))
+  b = laid_out(edit pool, second, exponent, length: giant.of(1 << 40))
+  timed(() => _ = pool.mul(a, b))
+}
+
+// A few long runs don't make a product of short ones quadratic.
 fn check_products() {
-  expect_linear("a product of a shifted number", 300, exponent => {
-    var pool = Pool(max_nodes)
-    n = dense(edit pool, exponent)
-    shifted = pool.shl(n, pool.tower(6))
-    timed(() => _ = pool.mul(shifted, n))
-  })
+  for first in Layout.all {
+    for second in Layout.all {
+      expect_linear("{first} times {second}", 300, exponent => multiply(first, second, exponent))
+    }
+  }
 }
