@@ -1,7 +1,7 @@
 // Multiplies, a run at a time.
 //
 // A run of ones from bit `low` up to `high` is 2^high - 2^low, so its product with any number is
-// two shifts and a subtraction, however long it is.
+// two shifts and a subtraction, however long it is. Many short runs are quicker in ordinary binary.
 
 part product_proofs
 
@@ -116,10 +116,51 @@ fn times_blocks(
   store.scoped((edit inner) => {
     if blocks is [block] {
       times_block(edit inner, n, block, place)
+    } else if is_worth_joining(inner, n, blocks) {
+      times_joined(edit inner, n, blocks, place)
     } else {
       times_halves(edit inner, n, blocks, place)
     }
   })
+}
+
+// With at least `min_joined_runs` in each, a product of short runs has fewer limbs than pairs of
+// runs.
+const max_short_run = 2048
+const min_joined_runs = 64
+
+fn is_long(length: Natural) -> Bool { length.bits > max_short_run }
+
+// Says whether the blocks are many short runs, and nearly all of `n` is too.
+fn is_worth_joining(store: Store, n: Natural, blocks: [Block]) -> Bool {
+  if n.is_word() or 2 * blocks.size < min_joined_runs { return false }
+  if blocks.any(block => is_long(block.zeros) or is_long(block.ones)) { return false }
+
+  lengths = store.runs_of(n)
+  lengths.size / min_joined_runs > lengths.count(is_long)
+}
+
+// Multiplies by the blocks as one number, in binary. If `n` has long runs, it's split around them
+// first, by making it the multiplier. The joined blocks have none, so they only change places once.
+fn times_joined(
+  edit store: Store,
+  n: Natural,
+  blocks: [Block],
+  place: ProofOnly<Place>,
+) -> Natural {
+  spec value = (old store).value(n)
+
+  proved require value >= 0 and place.has(store.values, blocks)
+  claim store.follows(old store, succeeds)
+  claim if succeeds {
+    store.holds(result) and place.gives(blocks.size, value, store.value(result))
+  }
+
+  joined = times_halves(edit store, one, blocks, place)
+  proof products_scale(place, blocks.size, store.value(joined), value)
+  if store.runs_of(n).any(is_long) { return by_runs(edit store, joined, n) }
+  if by_limbs(edit store, n, joined, store.room() / 2) is some(product) { return product }
+  times_halves(edit store, n, blocks, place)
 }
 
 fn times_halves(

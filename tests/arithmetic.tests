@@ -2,6 +2,7 @@
 
 import big
 import giant { Pool }
+import random
 import ./samples { Sample, edge_values, expect_value }
 
 fn expect_agreement(x: big.Integer, y: big.Integer) {
@@ -66,4 +67,20 @@ test "the towers that binary can hold" {
   expect_value(edit pool, pool.tower(5), big.Integer.from_int(1).shl(65_536))
   expect_value(edit pool, pool.tower(3, top: giant.of(3)), big.Integer.from_int(1).shl(256))
   expect pool.power_of_two(giant.of(0)) == giant.of(1)
+}
+
+// Returns a number with long runs of either digit among its short ones, or with none.
+fn mostly_short(edit rng: random.Rng) -> big.Integer {
+  var value = big.Integer.from_int(0)
+  for _ in 0..=rng.below(3) {
+    part = big.Integer.from_int(if rng.chance(0.5) { 3 } else { -3 }).pow(50 + rng.below(400))
+    value = value.shl(2000 + rng.below(1000)).add(part)
+  }
+
+  value.shl(rng.below(2) * 3000)
+}
+
+test "numbers with a few long runs among many short ones" {
+  var rng = random.new(each(0..40))
+  expect_agreement(mostly_short(edit rng), mostly_short(edit rng))
 }
