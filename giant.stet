@@ -133,7 +133,11 @@ pub proof fn plain_calls_are_exact(pool: Pool, n: Giant, small: Int) {
   claim n.sign() == order.sign_of(value)
 }
 
-pub fn Pool.new(max_nodes: Size) -> Pool { Pool { store: Store.new(max_nodes) } }
+pub fn Pool.new(max_nodes: Size) -> Pool {
+  claim result.max_nodes() == max_nodes and result.node_count() == 0
+
+  Pool { store: Store.new(max_nodes) }
+}
 
 pub fn Pool.max_nodes(self) -> Size { @store.max_nodes }
 
