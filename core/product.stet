@@ -157,7 +157,6 @@ fn times_joined(
   }
 
   joined = times_halves(edit store, one, blocks, place)
-  proof products_scale(place, blocks.size, store.value(joined), value)
   if store.runs_of(n).any(is_long) { return by_runs(edit store, joined, n) }
   if by_limbs(edit store, n, joined, store.room() / 2) is some(product) { return product }
   times_halves(edit store, n, blocks, place)

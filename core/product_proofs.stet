@@ -90,8 +90,3 @@ proof fn halves_add_up(place: Place, half: Int, count: Int, n: Int, low: Int, hi
 
   if place.width(half) >= 0 { pow2_of_sum(place.below().width, place.width(half)) }
 }
-
-proof fn products_scale(place: Place, count: Int, joined: Int, n: Int) {
-  require place.gives(count, 1, joined)
-  claim place.gives(count, n, n * joined)
-}
