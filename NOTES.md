@@ -3,13 +3,19 @@
 ## Open questions about the spec
 - **What is a node, and whose is the budget?** Here a node is one stored run length, and the budget
   belongs to a pool of numbers. It covers what the pool holds and what an operation needs while it
-  works, so an operation can fail even though its result alone would have fitted.
+  works, so an operation can fail even though its result alone would have fitted. Printing is
+  outside it, and works on its own copy of the number.
 - **Which runs count in rule 6?** Here they're all that the number is stored as, including the runs
-  of its lengths and widths. A short recipe can make very many: 100 steps of n -> n * 2^n - 1 give a
-  number of 680,000 nodes, and take a second. Making that cheap would need another stored form.
-- **Must a pool always recognize another pool's number?** It goes by a hash there, which a chosen
-  number could match. Being certain would take an identity for each pool, and so a port for callers
-  to grant. A pool's own freed numbers are always recognized.
+  of its lengths and widths. A short recipe can make very many: n -> n * 2^n - 1 reaches 680,000
+  nodes in 100 steps, and 43 million in 400, which take 6 s and 700 MB. Making that cheap would need
+  another stored form.
+- **May the numbers come from someone hostile?** It's assumed that they don't. The hash has no key,
+  so it's easy to choose numbers that collide. Storing 40,000 of those takes 2.7 s in place of
+  12 ms, and the time grows with the square of their count. Their answers are still exact.
+- **Must a pool always recognize another pool's number?** It goes by that hash, so a chosen number
+  can pass for one of its own: one pool's 2^3289513857156196245 - 2^105 can be read as another's
+  2^100. A pool's own freed numbers are always recognized. A random key for each pool would settle
+  this question and the last, but callers would have to grant a port or pass one in.
 - **Are the integers signed?** They are, so subtraction always has an answer.
 - **How short is short enough for decimal?** Up to 128 bits, unless the caller says otherwise.
 

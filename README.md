@@ -42,7 +42,7 @@ demo/main.stet is a longer tour. Build it with `stet build demo/main.stet -o tmp
 A pool stores each value once, and a node is one stored run length. An operation that needs more
 nodes than are left fails with `OverBudget`, and leaves the pool as it was. Scratch work counts too,
 and where the runs are giant it can be ten times the result or more, so be generous. Memory is only
-taken as it's needed: 8 bytes for a node, and about 90 more for a stored number.
+taken as it's needed: 8 bytes for a node, and about 100 more for a stored number.
 
 A pool holds every result until you call `keep_only`, so call that in long loops. Don't use a number
 that you didn't keep, or another pool's: the pool's methods panic, and `==` on it can't be trusted.
@@ -64,7 +64,9 @@ These are from bench/main.stet, on one core.
 
 A sum's time grows with the runs at every level: the number's own, its lengths', and so on. So a
 number can have two runs and still be large, as that sequence's last is, with 320,000 nodes. A
-product's time grows with one count of runs times the other. The budget limits memory, and not time.
+right shift costs about as much as a sum. A product takes a shift and a sum for each run of ones in
+one factor, but where both have long stretches of short runs, of up to 2,048 bits each, those are
+multiplied in binary. The budget limits memory, and not time.
 
 ## What's proved
 The claims are in giant.stet, and compare each call with exact integers of any size. They cover every
@@ -72,8 +74,8 @@ call that returns or fails, and say nothing of one that panics or never ends.
 - **Answers are exact.** That's every sum, difference, product, shift, power, tower and comparison,
   each conversion from or to an Int or a `big.Integer`, and a number's sign, width and run lengths.
 - **Each value has one form.** Two numbers that a pool has are `==` exactly when they're equal.
-- **A pool never holds more run lengths than its budget,** even in the middle of an operation.
-  Scratch memory outside the pool, such as printing's, isn't covered.
+- **A pool never holds more run lengths than the budget that you gave it,** even in the middle of an
+  operation. Scratch memory outside the pool, such as printing's, isn't covered.
 - **A failure costs nothing.** Every number keeps its value, and the pool has the same room.
 - **A kept number never changes, and a freed one never comes back,** whatever is made afterward. No
   call on a pool returns if it's given a number that the pool doesn't have, apart from `has`.
@@ -101,7 +103,8 @@ Products by limbs and long decimals rely on the claims of Stet's `big`.
 - That a sum's tables and a product's limbs count against the budget, that an operation leaves only
   its result behind, and that `keep_only` frees all that its list doesn't need.
 - That numbers with few runs are cheap. That's tried on the shapes in tests/cost.tests and
-  tests/towers.tests, under budgets that are too tight for a slow method.
+  tests/towers.tests, under budgets that are too tight for a slow method. test/growth.stet times the
+  work that takes no nodes.
 
 ## What's checked at run time
 A number from another pool is refused unless its slot, its serial and a 64-bit hash of its value all
