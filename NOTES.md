@@ -1,38 +1,52 @@
 # Notes
 
 ## Open questions about the spec
-- **What is a node, and whose is the budget?** Here a node is one stored run length, and the budget
-  belongs to a pool of numbers. It covers what the pool holds and what an operation needs while it
-  works, so an operation can fail even though its result alone would have fitted. Printing is
-  outside it, and works on its own copy of the number.
-- **Which runs count in rule 6?** Here they're all that the number is stored as, including the runs
-  of its lengths and widths. A short recipe can make very many: n -> n * 2^n - 1 reaches 680,000
-  nodes in 100 steps, and 43 million in 400, which take 6 s and 700 MB. Making that cheap would need
-  another stored form.
-- **May the numbers come from someone hostile?** It's assumed that they don't. The hash has no key,
-  so it's easy to choose numbers that collide. Storing 40,000 of those takes 2.7 s in place of
-  12 ms, and the time grows with the square of their count. Their answers are still exact.
-- **Must a pool always recognize another pool's number?** It goes by that hash, so a chosen number
-  can pass for one of its own: one pool's 2^3289513857156196245 - 2^105 can be read as another's
-  2^100. A pool's own freed numbers are always recognized. A random key for each pool would settle
-  this question and the last, but callers would have to grant a port or pass one in.
-- **Are the integers signed?** They are, so subtraction always has an answer.
-- **How short is short enough for decimal?** Up to 128 bits, unless the caller says otherwise.
+- **Does the budget cover a text's own scratch?** Here it doesn't. Reading and loading take some
+  memory in proportion to their text, for its parentheses, digits and lists. That's outside the
+  budget, so that a pool of 0 nodes can read any text whose numbers are plain words.
+- **How much room is "room" to load?** More than the numbers' own nodes, if they have giant runs.
+  Loading works out each number's width again, so that a forged one can't get in, and that takes
+  scratch nodes as any sum does.
 
 ## Rules that must always hold
-1. Equal numbers are stored in the same way, and are `==`, however I computed them.
-2. Every sum, difference, shift, product and comparison is the one that binary arithmetic gives.
+1. Equal numbers are stored in the same way, and are `==`, however I computed them. Even a saved text
+   that's forged by hand can't give a value a second form.
+2. Every sum, difference, shift, product, power and comparison is the one that binary arithmetic
+   gives.
 3. My pool never holds more nodes than its budget.
-4. An operation that fails costs me nothing: my numbers keep their values, and no room is lost.
+4. An operation that fails costs me nothing: my numbers keep their values, and no room is lost. That
+   includes text that's refused, for any reason.
 5. What's printed is exactly the number, and is never cut short.
-6. A number with few runs is cheap, however long it is, and no tower is too tall for the stack.
+6. A number with few runs is cheap, however long it is, and no tower is too tall for the stack. That
+   counts the runs at every level: its own, and those of its lengths and widths.
 7. A number that I kept never changes, and one that I let go is never read as another.
+8. Whatever is printed reads back as the same number, and whatever is saved loads as the same
+   numbers, given room.
+9. A saved text that's cut short, or has one character changed, is never loaded as any numbers.
+10. No text makes reading or loading panic, however deeply it's nested.
 
 ## Other rules
+- A node is one stored run length. The budget is the pool's, and includes an operation's scratch, so
+  an operation can fail even though its result alone would have fitted.
+- Comparing, printing, saving and `to_big` take none of the budget, so they work on a full pool.
+- Numbers aren't assumed to be hostile, so the hash has no key. Numbers that are chosen to collide
+  are slow to store, and one pool's can pass for another's.
+- Integers are signed, so subtraction always has an answer.
+- A number prints in decimal up to 128 bits, unless the caller says otherwise.
 - A shift by a negative count goes the other way.
-- A negative exponent for `power_of_two`, or a negative `top` for `tower`, panics.
+- A negative exponent for `pow` or `power_of_two`, or a negative `top` for `tower`, panics.
+- 0^0 is 1. An exponent of 2^63 or more is over budget at once, unless the base is 0 or plus or minus
+  a power of two.
 - `bit_length` and `run_lengths` ignore the sign. Runs are listed from the lowest, and end with ones.
 - Magnitudes up to 2^63 are plain words. They take no nodes, and always print in decimal.
-- Comparing, printing and `to_big` take none of the budget, so they work on a full pool.
-- In an expression, `^` groups from the right. Powers that are fewer than 16 bits apart share a
-  coefficient, as in `3*2^1000`, and those below 2^64 are gathered into a decimal.
+- In a printed expression, powers that are fewer than 16 bits apart share a coefficient, as in
+  `3*2^1000`, and those below 2^64 are gathered into a decimal.
+- Malformed and damaged text fail as such, whatever the budget.
+- Every part of an expression is worked out, so `0 * 2^(0-1)` fails. Of several negative exponents,
+  the one that's reported is the first to end in the text.
+- White space, in an expression or around a saved text, is spaces, tabs, line feeds and carriage
+  returns.
+- A long flat sum takes neither time nor room that grows with the square of its length.
+- A saved text has at most 100 bytes, plus 40 for each number and 40 for each node that they need.
+  Lists of equal values give the same text.
+- A forged text with a right checksum loads as the numbers that it spells, if it spells any.
