@@ -8,8 +8,9 @@ pub module
 import big
 import ./core/binary
 import ./core/exact { magnitude_of, product_fits, shift_fits, shifted, sum_fits, tower_of }
-import ./core/natural { Natural, max_word, word, zero }
+import ./core/natural { Natural, max_word, one, word, zero }
 import ./core/order
+import ./core/powers
 import ./core/printing
 import ./core/product
 import ./core/runs
@@ -296,6 +297,22 @@ pub fn Pool.power_of_two(edit self, exponent: Giant) -> Giant fails OverBudget {
   claim if succeeds { @holds(result, pow2((old self).value(exponent))) }
 
   @shl(of(1), exponent)
+}
+
+// Returns base^exponent, where 0^0 is 1. Unless the base is 0 or plus or minus a power of two, an
+// exponent of 2^63 or more is over budget at once.
+pub fn Pool.pow(edit self, base: Giant, exponent: Giant) -> Giant fails OverBudget {
+  spec first = (old self).value(base)
+  spec second = (old self).value(exponent)
+
+  require exponent.sign() >= 0
+  claim (old self).contains(base) and (old self).contains(exponent)
+  claim if succeeds { @holds(result, first.power(second)) }
+
+  x = @magnitude(base)
+  count = @magnitude(exponent)
+  is_odd = shift.drops_ones(@store, count, one)
+  @make(base.is_negative and is_odd, (edit store) => powers.raise(edit store, x, count))
 }
 
 // Returns 2^2^...^2^top, with `height` twos. So tower(4) is 65536.

@@ -105,7 +105,7 @@ pub fn tower(edit store: Store, height: Size, top: Natural) -> Natural {
 }
 
 // Says whether any of the lowest `count` bits is a one.
-fn drops_ones(store: Store, n: Natural, count: Natural) -> Bool {
+pub fn drops_ones(store: Store, n: Natural, count: Natural) -> Bool {
   proved require store.holds(n) and store.holds(count)
   claim result == (store.value(n) % pow2(store.value(count)) != 0)
 

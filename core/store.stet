@@ -330,7 +330,7 @@ fn Store.stored_parts(self, n: Natural) -> List<Natural> {
 // Runs `make`, and frees all that it made except what its result needs. If it fails, the store is
 // left with just what it had before.
 pub inline fn Store.scoped(edit self, make: fn(edit Store) -> Natural fails OverBudget) -> Natural {
-  before = Checkpoint { age: @arena.by_age.size, draft_count: @drafts.size, lent: @lent }
+  before = @checkpoint()
   made = make(edit self) catch failure {
     @roll_back(before, kept: [], earlier: proof_only(old self))
     fail failure
@@ -340,10 +340,15 @@ pub inline fn Store.scoped(edit self, make: fn(edit Store) -> Natural fails Over
   made
 }
 
-data Checkpoint { age: Size, draft_count: Size, lent: Size }
+pub data Checkpoint { age: Size, draft_count: Size, lent: Size }
 
-// `earlier` is the store as it was at the checkpoint.
-fn Store.roll_back(edit self, to: Checkpoint, kept: [Natural], earlier: ProofOnly<Store>) {
+pub fn Store.checkpoint(self) -> Checkpoint {
+  Checkpoint { age: @arena.by_age.size, draft_count: @drafts.size, lent: @lent }
+}
+
+// Frees all that has been made since a checkpoint, except what `kept` needs. `earlier` is the store
+// as it was then.
+pub fn Store.roll_back(edit self, to: Checkpoint, kept: [Natural], earlier: ProofOnly<Store>) {
   require to.lent <= @lent
   claim @lent == to.lent
     and @drafts.size == to.draft_count

@@ -1,7 +1,7 @@
 import big
 import giant { Giant, OverBudget, Pool }
 
-type Operation = add | sub | mul | shl | shr | power_of_two | tower | from_big
+type Operation = add | sub | mul | shl | shr | pow | power_of_two | tower | from_big
 type Shape = words | dense | towers
 
 fn run(edit pool: Pool, operation: Operation, a: Giant, b: Giant) -> Giant {
@@ -11,6 +11,7 @@ fn run(edit pool: Pool, operation: Operation, a: Giant, b: Giant) -> Giant {
     :mul => pool.mul(a, b)
     :shl => pool.shl(a, b)
     :shr => pool.shr(a, pool.bit_length(b))
+    :pow => pool.pow(b, giant.of(2))
     :power_of_two => pool.power_of_two(b)
     :tower => pool.tower(4, top: b)
     :from_big => pool.from_big(big.Integer.from_int(7).pow(50))

@@ -5,7 +5,7 @@ import sim
 import tasks
 
 type Unary = keep_only | to_big | bit_length | run_lengths | power_of_two | tower | text
-type Binary = compare | add | sub | mul | shl | shr
+type Binary = compare | add | sub | mul | shl | shr | pow
 
 fn call_unary(take pool: Pool, call: Unary, n: Giant) {
   match call {
@@ -27,6 +27,7 @@ fn call_binary(take pool: Pool, call: Binary, a: Giant, b: Giant) {
     :mul => _ = pool.mul(a, b)
     :shl => _ = pool.shl(a, b)
     :shr => _ = pool.shr(a, b)
+    :pow => _ = pool.pow(a, b)
   }
 }
 
@@ -74,6 +75,14 @@ test "a negative exponent is refused" {
   call = each(Unary.power_of_two, Unary.tower)
   sim.allow_panics(1)
   expect tasks.isolated(() => call_unary(pool, call, exponent)) fails tasks.StopReport { .. }
+}
+
+test "a negative exponent is refused, whatever the base" {
+  var pool = Pool(max_nodes: 1000)
+  base = giant.of(each(-1..=3))
+  exponent = each(giant.of(1), pool.tower(5)).neg()
+  sim.allow_panics(1)
+  expect tasks.isolated(() => call_binary(pool, :pow, base, exponent)) fails tasks.StopReport { .. }
 }
 
 // These two lengths were chosen so that the shifted number has the same hash as 2^100.

@@ -1,0 +1,68 @@
+// Raises a number to a power. Its factors of two only move the answer, so they're taken out first.
+
+import ./natural { Natural, max_word, one, zero }
+import ./product
+import ./runs { Runs }
+import ./shift
+import ./store { OverBudget, Store }
+
+pub fn raise(edit store: Store, base: Natural, exponent: Natural) -> Natural {
+  spec value = (old store).value(base)
+  spec count = (old store).value(exponent)
+
+  proved require value >= 0 and count >= 0
+  claim store.follows(old store, succeeds)
+  claim if succeeds {
+    store.holds(result) and store.value(result) == value.power(count)
+  }
+
+  if exponent == zero { return one }
+  if exponent == one or base == zero or base == one { return base }
+
+  var runs = Runs(store, base)
+  twos = if runs.next_is_ones() { zero } else { runs.next(store) }
+  odd_power = if runs.remaining() == 1 and runs.next(store) == one {
+    one
+  } else if exponent.bits < max_word {
+    by_products(edit store, shift.right(edit store, base, twos), Int(exponent.bits))
+  } else {
+    fail OverBudget { max_nodes: store.max_nodes }
+  }
+
+  count_of_twos = if twos == one { exponent } else { product.multiply(edit store, twos, exponent) }
+  shift.left(edit store, odd_power, count_of_twos)
+}
+
+// Goes through the exponent's leading bits, one more each time, and keeps only the latest power.
+fn by_products(edit store: Store, base: Natural, exponent: Int) -> Natural {
+  spec value = (old store).value(base)
+
+  require exponent >= 1
+  proved require value >= 0
+  claim store.follows(old store, succeeds)
+  claim if succeeds {
+    store.holds(result) and store.value(result) == value.power(exponent)
+  }
+
+  start = store.checkpoint()
+  var power = base, reached = 1
+  for bits_left in reverse 0..exponent.bit_width() - 1 {
+    target = exponent >> bits_left
+    while reached < target {
+      squares = reached <= target - reached and is_worth_squaring(store, power)
+      power = product.multiply(edit store, power, if squares { power } else { base })
+      reached += if squares { reached } else { 1 }
+      store.roll_back(start, kept: [power], earlier: proof_only(old store))
+    }
+  }
+
+  power
+}
+
+// A number with no more limbs than runs is squared in binary. Any other has each of its long runs
+// multiplied by all of its runs, and multiplying by the base over and over is quicker.
+fn is_worth_squaring(store: Store, n: Natural) -> Bool {
+  proved require store.holds(n)
+
+  store.width(n).bits / 64 <= Runs(store, n).remaining()
+}
