@@ -5,6 +5,8 @@
 
 pub module
 
+part core/reading
+
 import big
 import ./core/binary
 import ./core/exact { magnitude_of, product_fits, shift_fits, shifted, sum_fits, tower_of }
@@ -18,7 +20,9 @@ import ./core/shift
 import ./core/spelling { lengths_of, width_of }
 import ./core/store { Stamp, Store, one_form }
 import ./core/sum
+import ./core/syntax
 
+pub type Malformed = syntax.Malformed
 pub type OverBudget = store.OverBudget
 pub type TooLong = printing.TooLong
 
@@ -343,6 +347,22 @@ pub fn Pool.text(self, n: Giant, decimal_bits: Size = 128, max_size: Size = 1 <<
   }
 
   printing.text(@store, n.is_negative, @magnitude(n), decimal_bits, max_size)
+}
+
+// Returns the value of an expression such as "-3*2^(2^70 + 1) + 10^100", or of any that `text`
+// returns. Malformed text is refused before any of it is worked out.
+pub fn Pool.read(edit self, text: Str) -> Giant fails Malformed | NegativeExponent | OverBudget {
+  claim if succeeds { @contains(result) }
+
+  syntax.check(text)
+  start = @store.checkpoint()
+  n = evaluate(edit self, text) catch failure {
+    @store.roll_back(start, kept: [], earlier: proof_only(old @store))
+    fail failure
+  }
+
+  @store.roll_back(start, kept: [@magnitude(n)], earlier: proof_only(old @store))
+  n
 }
 
 fn Pool.magnitude(self, n: Giant) -> Natural {

@@ -1,7 +1,7 @@
 import big
 import giant { Giant, OverBudget, Pool }
 
-type Operation = add | sub | mul | shl | shr | pow | power_of_two | tower | from_big
+type Operation = add | sub | mul | shl | shr | pow | power_of_two | tower | from_big | read
 type Shape = words | dense | towers
 
 fn run(edit pool: Pool, operation: Operation, a: Giant, b: Giant) -> Giant {
@@ -15,6 +15,10 @@ fn run(edit pool: Pool, operation: Operation, a: Giant, b: Giant) -> Giant {
     :power_of_two => pool.power_of_two(b)
     :tower => pool.tower(4, top: b)
     :from_big => pool.from_big(big.Integer.from_int(7).pow(50))
+    :read => pool.read("3*({pool.text(b)}) - (2^70 + 1)^2") catch failure {
+      OverBudget(over_budget) = failure else panic("{failure}")
+      fail over_budget
+    }
   }
 }
 

@@ -23,7 +23,7 @@ test "these print just as they're written" {
   )
 
   n = evaluate(edit pool, text)
-  expect pool.text(n) == text
+  expect pool.text(n) == text and pool.read(text) == n
   expect pool.text(n, max_size: text.size) == text
   expect pool.text(n, max_size: text.size - 1) fails TooLong { .. }
 }
@@ -33,6 +33,7 @@ fn expect_exact_text(value: big.Integer) {
   n = pool.from_big(value)
   expect pool.text(n, decimal_bits: value.magnitude.bit_length()) == value.decimal()
   expect evaluate(edit pool, pool.text(n, decimal_bits: 0)) == n
+  expect pool.read(value.decimal()) == n and pool.read(pool.text(n, decimal_bits: 0)) == n
 }
 
 test "both forms of any number are exact" (sample: Sample) { expect_exact_text(sample.value()) }

@@ -56,6 +56,7 @@ fn expect_agreement(edit pool: Pool, both: Both) {
   expect value_of(pool, both.real) == both.model
   expect from_terms(edit pool, both.model) == both.real
   expect expressions.evaluate(edit pool, pool.text(both.real)) == both.real
+  expect pool.read(pool.text(both.real)) == both.real
 }
 
 fn small(value: Int) -> Both { Both { real: giant.of(value), model: plain.of(value) } }
