@@ -16,6 +16,7 @@ import ./core/powers
 import ./core/printing
 import ./core/product
 import ./core/runs
+import ./core/scratch { Scratch }
 import ./core/shift
 import ./core/spelling { lengths_of, width_of }
 import ./core/store { Stamp, Store, one_form }

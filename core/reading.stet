@@ -10,14 +10,14 @@ NegativeExponent is Shown {
   fn text(self) -> Text { "the ^ at byte {@offset} has a negative exponent" }
 }
 
-// `raise` has the offset of its ^.
-type Waiting = parenthesis | add | negate | multiply | raise(Size)
+// `add` has the weight of the terms before it, and `raise` has the offset of its ^.
+type Waiting = parenthesis | add(Size) | negate | multiply | raise(Size)
 
-type Reader { values: List<Giant> = [], waiting: List<Waiting> = [] }
+type Reader { values: List<Giant> = [], waiting: List<Waiting> = [], scratch: Scratch }
 
 // The text has to be well formed.
 fn evaluate(edit pool: Pool, text: Str) -> Giant {
-  var reader = Reader {}, tokens = syntax.Tokens(text)
+  var reader = Reader { scratch: Scratch(pool.store) }, tokens = syntax.Tokens(text)
   while tokens.next() is some(token) { reader.accept(edit pool, token) }
 
   reader.end_sum(edit pool)
@@ -26,7 +26,8 @@ fn evaluate(edit pool: Pool, text: Str) -> Giant {
 
 fn Reader.accept(edit self, edit pool: Pool, token: syntax.Token) {
   match token {
-    :number(digits) => @values.push(from_digits(edit pool, digits))
+    :number(digits) =>
+      @values.push(@step(edit pool, (edit inner) => from_digits(edit inner, digits)))
     :open => @waiting.push(:parenthesis)
     :close => @end_sum(edit pool)
     :negate => @waiting.push(:negate)
@@ -49,10 +50,24 @@ fn from_digits(edit pool: Pool, digits: Str) -> Giant {
   pool.from_big(nat.to_integer())
 }
 
-// Ends a term that has another after it.
+// Ends a term that has another after it. A running total would be copied once for every term, so
+// a partial sum waits until the terms after it weigh as much as it does, as in a binary counter.
 fn Reader.end_term(edit self, edit pool: Pool) {
-  while @waiting.last() is some(last) and last != :parenthesis { @finish_last(edit pool) }
-  @waiting.push(:add)
+  while @waiting.last() is some(:raise(_) | :multiply | :negate) { @finish_last(edit pool) }
+
+  var weight = @last_weight(0)
+  while @waiting.last() is some(:add(earlier)) and earlier <= weight {
+    @finish_last(edit pool)
+    weight = @last_weight(earlier + weight)
+  }
+
+  @waiting.push(:add(weight))
+}
+
+// A stored number weighs as much as its parts did, and at least 1. A word weighs nothing, so words
+// are added from the left, and need no nodes while their total is a word too.
+fn Reader.last_weight(self, of_parts: Size) -> Size {
+  if @values[@values.size - 1].magnitude.is_word() { 0 } else { max(of_parts, 1) }
 }
 
 // Ends the innermost parenthesis, or else the whole expression.
@@ -67,13 +82,24 @@ fn Reader.finish_last(edit self, edit pool: Pool) {
   b = @values[top]
   match @waiting.pop() {
     some(:negate) => @values[top] = b.neg()
-    some(:add) => @combine(edit pool, (edit inner, a) => inner.add(a, b))
-    some(:multiply) => @combine(edit pool, (edit inner, a) => inner.mul(a, b))
+    some(:add(_)) => @combine(edit pool, (edit inner, a) => inner.add(a, b))
+    some(:multiply) => @combine(edit pool, (edit inner, a) => times(edit inner, a, b))
     some(:raise(offset)) => {
       if b.is_negative { fail NegativeExponent { offset } }
       @combine(edit pool, (edit inner, a) => inner.pow(a, b))
     }
     some(:parenthesis) | none => panic("an operation is waiting")
+  }
+}
+
+// A printed term is a coefficient times a power of two. A product may get to it by way of a larger
+// number, whose sums are then forgotten, so each level of a tower would redo all those below.
+fn times(edit pool: Pool, a: Giant, b: Giant) -> Giant {
+  is_stored = not b.is_negative and not b.magnitude.is_word()
+  if is_stored and pool.store.runs_of(b.magnitude) is [zeros, ones] and ones == one {
+    pool.shl(a, pool.signed(false, zeros))
+  } else {
+    pool.mul(a, b)
   }
 }
 
@@ -83,6 +109,21 @@ fn Reader.combine(
   operation: fn(edit Pool, Giant) -> Giant fails OverBudget,
 ) {
   first = @values.size - 2
-  @values[first] = operation(edit pool, @values[first])
-  @values.truncate(first + 1)
+  a = @values[first]
+  answer = @step(edit pool, (edit inner) => operation(edit inner, a))
+  @values.truncate(first)
+  @values.push(answer)
+}
+
+// Makes a number from those in `values`, and only fails if it doesn't fit beside them.
+fn Reader.step(edit self, edit pool: Pool, make: fn(edit Pool) -> Giant fails OverBudget) -> Giant {
+  if @scratch.is_due(pool.store, @values.size) { _ = @free_scratch(edit pool) }
+  make(edit pool) catch failure {
+    if not @free_scratch(edit pool) { fail failure }
+    make(edit pool)
+  }
+}
+
+fn Reader.free_scratch(edit self, edit pool: Pool) -> Bool {
+  @scratch.free(edit pool.store, kept: @values.map(n => n.magnitude))
 }

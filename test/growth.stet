@@ -13,6 +13,7 @@ fn main() {
   check_ragged_towers()
   check_shifts()
   check_products()
+  check_reading()
 }
 
 // A busy machine can spoil a timing, so a check only fails if every try is too slow.
@@ -187,6 +188,34 @@ fn check_products() {
   for first in Layout.all {
     for second in Layout.all {
       expect_linear("{first} times {second}", 300, exponent => multiply(first, second, exponent))
+    }
+  }
+}
+
+fn read_afresh(text: Str) -> Duration {
+  var pool = Pool(max_nodes)
+  timed(() => _ = pool.read(text))
+}
+
+// Each term is 2^ followed by `exponent`, with a different number in the place of its n.
+fn flat_sum(count: Size, exponent: Str) -> Text {
+  List.filled_by(count, at => "2^" + exponent.replace("n", "{100 + count - at}")).join(" - ")
+}
+
+fn check_reading() {
+  for exponent in ["(100*n)", "(n*2^100)", "2^n", "(2^2^n + 5)"] {
+    expect_linear("reading a sum of 2^{exponent}", 500, count => {
+      read_afresh(flat_sum(count, exponent))
+    })
+  }
+
+  for factor in [1, 3, 7, 15] {
+    for offset in -3..=3 {
+      expect_linear("reading a tower of {factor}*2^below + {offset}", 50, height => {
+        var pool = Pool(max_nodes)
+        n = ragged_tower(edit pool, height, factor, offset)
+        read_afresh(pool.text(n))
+      })
     }
   }
 }

@@ -1,10 +1,13 @@
 // Runs the built package on numbers that are too tall or too wide for the ordinary tests.
 
-import giant { Pool }
+import big
+import giant { Giant, Pool }
 
 fn main() {
   check_tall()
   check_wide()
+  check_reading_back()
+  check_nesting()
 }
 
 // Recursion through this many levels would overflow the stack.
@@ -48,4 +51,41 @@ fn check_wide() {
   }
 
   if pool.shr(power, pool.sub(pool.bit_length(series), one)) != x { panic("terms are missing") }
+}
+
+type Large = dense | tower | ragged_tower
+
+fn make(edit pool: Pool, large: Large) -> Giant {
+  one = giant.of(1)
+  match large {
+    :dense => pool.from_big(big.Integer.from_int(3).pow(1_000_000))
+    :tower => pool.sub(pool.tower(100_000), one)
+    :ragged_tower => {
+      var n = giant.of(3)
+      for _ in 0..100_000 { n = pool.sub(pool.shl(giant.of(7), n), one) }
+      n
+    }
+  }
+}
+
+fn check_reading_back() {
+  for large in Large.all {
+    var pool = Pool(max_nodes: 10_000_000)
+    n = make(edit pool, large)
+    text = pool.text(n)
+    if large == :dense and text.size != 621_260 { panic("3^1000000 prints differently") }
+    if pool.read(text) != n { panic("{large} doesn't read back") }
+
+    var fresh = Pool(max_nodes: 10_000_000)
+    if fresh.read(text) != make(edit fresh, large) { panic("{large} is misread by a new pool") }
+  }
+}
+
+fn check_nesting() {
+  depth = 1_000_000
+  var pool = Pool(max_nodes: 0)
+  for opening in ["(", "(-", "(1*", "(0+", "(1^"] {
+    text = opening.repeat(depth) + "1" + ")".repeat(depth)
+    if pool.read(text) != giant.of(1) { panic("nested {opening} is misread") }
+  }
 }

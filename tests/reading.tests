@@ -76,3 +76,26 @@ test "reading leaves only its result behind" {
   expect pool.node_count() == used
   expect pool.sub(pool.tower(7), giant.of(3)) == n
 }
+
+test "words are added from the left, so a total that stays a word needs no nodes" {
+  most = Int.max_value()
+  expect small_value("-{most} + 0 + {most} + {most}") == most
+}
+
+test "a long flat sum takes room in proportion to its answer" {
+  exponent = each("100", "2^100")
+  text = List.filled_by(1000, at => "2^({1000 - at}*{exponent})").join(each(" + ", " - "))
+  var roomy = Pool(max_nodes: 1_000_000)
+  _ = roomy.read(text)
+
+  var pool = Pool(max_nodes: 5 * roomy.node_count() / 2)
+  expect pool.read(text) succeeds
+}
+
+// Each power has up to 420 runs, and three are needed at once: the first, the second and its
+// factor.
+test "the parts of an expression that are done with take no room" {
+  var pool = Pool(max_nodes: 1400)
+  text = List.filled_by(200, at => "(3^{300 + at} + 1 - 3^{300 + at})").join(" + ")
+  expect pool.read(text) == giant.of(200)
+}
