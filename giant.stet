@@ -10,12 +10,14 @@ part core/reading
 import big
 import ./core/binary
 import ./core/exact { magnitude_of, product_fits, shift_fits, shifted, sum_fits, tower_of }
+import ./core/listing { Signed }
 import ./core/natural { Natural, max_word, one, word, zero }
 import ./core/order
 import ./core/powers
 import ./core/printing
 import ./core/product
 import ./core/runs
+import ./core/saving
 import ./core/scratch { Scratch }
 import ./core/shift
 import ./core/spelling { lengths_of, width_of }
@@ -364,6 +366,16 @@ pub fn Pool.read(edit self, text: Str) -> Giant fails Malformed | NegativeExpone
 
   @store.roll_back(start, kept: [@magnitude(n)], earlier: proof_only(old @store))
   n
+}
+
+// Returns the numbers as one line of printable ASCII, which depends only on their values. A part
+// that's stored once is written once, so this suits numbers that are too long for `text`. It takes
+// none of the pool's nodes.
+pub fn Pool.save(self, numbers: [Giant]) -> Text {
+  claim every n in numbers { @contains(n) }
+
+  signed = numbers.map(n => Signed { is_negative: n.is_negative, magnitude: @magnitude(n) })
+  saving.text(listing.of(@store, signed))
 }
 
 fn Pool.magnitude(self, n: Giant) -> Natural {

@@ -299,12 +299,8 @@ spec fn are_copies(copies: Map<Natural, Natural>, source: Values, target: Values
   }
 }
 
-fn copy_of(n: Natural, copies: Map<Natural, Natural>) -> Natural {
-  if n.is_word() {
-    n
-  } else {
-    copies.get(n) else panic("a number's parts are older than it")
-  }
+pub fn copy_of(n: Natural, copies: Map<Natural, Natural>) -> Natural {
+  if n.is_word() { n } else { copies.get(n) else panic("a number's parts come before it") }
 }
 
 // Returns the stored numbers that `n` needs, including itself, oldest first.

@@ -4,7 +4,7 @@ import giant { Giant, Pool }
 import sim
 import tasks
 
-type Unary = keep_only | to_big | bit_length | run_lengths | power_of_two | tower | text
+type Unary = keep_only | to_big | bit_length | run_lengths | power_of_two | tower | text | save
 type Binary = compare | add | sub | mul | shl | shr | pow
 
 fn call_unary(take pool: Pool, call: Unary, n: Giant) {
@@ -16,6 +16,7 @@ fn call_unary(take pool: Pool, call: Unary, n: Giant) {
     :power_of_two => _ = pool.power_of_two(n)
     :tower => _ = pool.tower(0, top: n)
     :text => _ = pool.text(n)
+    :save => _ = pool.save([giant.of(1), n])
   }
 }
 
