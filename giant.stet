@@ -11,6 +11,7 @@ import big
 import ./core/binary
 import ./core/exact { magnitude_of, product_fits, shift_fits, shifted, sum_fits, tower_of }
 import ./core/listing { Signed }
+import ./core/loading
 import ./core/natural { Natural, max_word, one, word, zero }
 import ./core/order
 import ./core/powers
@@ -25,6 +26,7 @@ import ./core/store { Stamp, Store, one_form }
 import ./core/sum
 import ./core/syntax
 
+pub type Damaged = saving.Damaged
 pub type Malformed = syntax.Malformed
 pub type OverBudget = store.OverBudget
 pub type TooLong = printing.TooLong
@@ -376,6 +378,24 @@ pub fn Pool.save(self, numbers: [Giant]) -> Text {
 
   signed = numbers.map(n => Signed { is_negative: n.is_negative, magnitude: @magnitude(n) })
   saving.text(listing.of(@store, signed))
+}
+
+// Returns the numbers that `save` was given, by any pool. Damaged text is refused before any of
+// them is made.
+pub fn Pool.load(edit self, saved: Str) -> List<Giant> fails Damaged | OverBudget {
+  claim if succeeds {
+    every n in result { @contains(n) }
+  }
+
+  listed = saving.parse(saved)
+  start = @store.checkpoint()
+  numbers = loading.load(edit @store, listed) catch failure {
+    @store.roll_back(start, kept: [], earlier: proof_only(old @store))
+    fail failure
+  }
+
+  @store.roll_back(start, kept: numbers.map(n => n.magnitude), earlier: proof_only(old @store))
+  numbers.map(n => @signed(n.is_negative, n.magnitude))
 }
 
 fn Pool.magnitude(self, n: Giant) -> Natural {

@@ -1,7 +1,7 @@
 import big
-import giant { Giant, OverBudget, Pool }
+import giant { Damaged, Giant, OverBudget, Pool }
 
-type Operation = add | sub | mul | shl | shr | pow | power_of_two | tower | from_big | read
+type Operation = add | sub | mul | shl | shr | pow | power_of_two | tower | from_big | read | load
 type Shape = words | dense | towers
 
 fn run(edit pool: Pool, operation: Operation, a: Giant, b: Giant) -> Giant {
@@ -18,6 +18,14 @@ fn run(edit pool: Pool, operation: Operation, a: Giant, b: Giant) -> Giant {
     :read => pool.read("3*({pool.text(b)}) - (2^70 + 1)^2") catch failure {
       OverBudget(over_budget) = failure else panic("{failure}")
       fail over_budget
+    }
+    :load => {
+      var source = Pool(max_nodes: 1000)
+      saved = source.save([source.read("3*2^(2^2^70 - 5) - 2^2^80 + 9")]) catch _ {
+        panic("no room")
+      }
+
+      pool.load(saved)[0] catch Damaged(_) { panic("a saved text was refused") }
     }
   }
 }

@@ -57,6 +57,10 @@ fn expect_agreement(edit pool: Pool, both: Both) {
   expect from_terms(edit pool, both.model) == both.real
   expect expressions.evaluate(edit pool, pool.text(both.real)) == both.real
   expect pool.read(pool.text(both.real)) == both.real
+
+  var fresh = Pool(max_nodes: 1_000_000)
+  loaded = fresh.load(pool.save([both.real]))
+  expect value_of(fresh, loaded[0]) == both.model
 }
 
 fn small(value: Int) -> Both { Both { real: giant.of(value), model: plain.of(value) } }
