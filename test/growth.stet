@@ -14,6 +14,7 @@ fn main() {
   check_shifts()
   check_products()
   check_reading()
+  check_loading()
 }
 
 // A busy machine can spoil a timing, so a check only fails if every try is too slow.
@@ -215,6 +216,64 @@ fn check_reading() {
         var pool = Pool(max_nodes)
         n = ragged_tower(edit pool, height, factor, offset)
         read_afresh(pool.text(n))
+      })
+    }
+  }
+}
+
+fn save_and_load(pool: Pool, n: Giant) -> Duration {
+  var fresh = Pool(max_nodes)
+  timed(() => _ = fresh.load(pool.save([n])))
+}
+
+// Returns a number with `count` giant runs, whose lengths are different powers of two.
+// allow(may-not-terminate): each call gets about half of the runs.
+fn unrelated_runs(edit pool: Pool, first: Int, count: Size) -> Giant {
+  if count == 1 { return pool.tower(2, top: giant.of(100 + 2 * first)) }
+
+  half = count / 2
+  low = unrelated_runs(edit pool, first, half)
+  high = unrelated_runs(edit pool, first + half, count - half)
+  pool.add(pool.shl(high, pool.bit_length(low)), low)
+}
+
+type Nested = times_power | times_power_less_one | power_plus | power_minus
+
+// Returns how long the steps took, and how long their result took to save and load.
+fn compute_and_load(nested: Nested) -> (Duration, Duration) {
+  var pool = Pool(max_nodes), n = giant.of(3)
+  took = timed(() => {
+    for _ in 0..(if nested == :times_power_less_one { 100 } else { 400 }) {
+      n = match nested {
+        :times_power => pool.shl(n, n)
+        :times_power_less_one => pool.sub(pool.shl(n, n), giant.of(1))
+        :power_plus => pool.add(pool.power_of_two(n), n)
+        :power_minus => pool.sub(pool.power_of_two(n), n)
+      }
+    }
+  })
+
+  (took, save_and_load(pool, n))
+}
+
+// Each of these is slow to load if its widths are added up in the order that suits another.
+fn check_loading() {
+  for nested in Nested.all {
+    expect_within("loading {nested}", times: 15, () => compute_and_load(nested))
+  }
+
+  expect_linear("loading unrelated runs", 500, count => {
+    var pool = Pool(max_nodes)
+    n = unrelated_runs(edit pool, 0, count)
+    save_and_load(pool, n)
+  })
+
+  for factor in [1, 3, 7] {
+    for offset in -3..=3 {
+      expect_linear("loading a tower of {factor}*2^below + {offset}", 100, height => {
+        var pool = Pool(max_nodes)
+        n = ragged_tower(edit pool, height, factor, offset)
+        save_and_load(pool, n)
       })
     }
   }

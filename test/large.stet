@@ -8,6 +8,8 @@ fn main() {
   check_wide()
   check_reading_back()
   check_nesting()
+  check_loading_back()
+  check_unprintable()
 }
 
 // Recursion through this many levels would overflow the stack.
@@ -88,4 +90,38 @@ fn check_nesting() {
     text = opening.repeat(depth) + "1" + ")".repeat(depth)
     if pool.read(text) != giant.of(1) { panic("nested {opening} is misread") }
   }
+}
+
+fn check_loading_back() {
+  for large in Large.all {
+    var pool = Pool(max_nodes: 10_000_000), fresh = Pool(max_nodes: 10_000_000)
+    n = make(edit pool, large)
+    if fresh.load(pool.save([n])) != [make(edit fresh, large)] { panic("{large} doesn't load") }
+  }
+}
+
+fn times_own_power(edit pool: Pool) -> Giant {
+  var n = giant.of(3)
+  for _ in 0..400 { n = pool.shl(n, n) }
+  n
+}
+
+fn check_unprintable() {
+  var pool = Pool(max_nodes: 1_000_000), fresh = Pool(max_nodes: 10_000_000)
+  x = times_own_power(edit pool)
+  saved = pool.save([x, x.neg(), giant.of(0), x])
+  if saved.size > 12_846_900 { panic("the saved text is too long") }
+
+  [first, second, zero, last] = fresh.load(saved) else panic("four numbers were saved")
+  if fresh.node_count() != 321_166 { panic("loading left {fresh.node_count()} nodes") }
+  if first != times_own_power(edit fresh) or last != first { panic("x was loaded as another") }
+  if zero != giant.of(0) or fresh.add(first, second) != zero { panic("-x or 0 was misloaded") }
+
+  var small = Pool(max_nodes: 1000)
+  _ = small.load(saved) catch giant.OverBudget(_) {
+    if small.node_count() != 0 { panic("a failed load kept some nodes") }
+    return
+  }
+
+  panic("x was loaded into a pool that's too small")
 }

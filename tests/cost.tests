@@ -41,6 +41,16 @@ test "undoing such a step takes nodes in proportion to the number's own" {
   expect undone == previous
 }
 
+test "such a number loads in twice its own nodes" {
+  var pool = Pool(max_nodes: 20 * steps * steps)
+  (_, n) = last_two(edit pool, each(Recurrence.all))
+  pool.keep_only([n])
+
+  var tight = Pool(max_nodes: 2 * pool.node_count())
+  expect tight.load(pool.save([n])) succeeds
+  expect tight.node_count() == pool.node_count()
+}
+
 type Order = rising | falling | shuffled
 
 test "towers are added up and taken away in any order, with nodes in proportion to their count" {
