@@ -71,6 +71,7 @@ pub type Pool { store: Store }
   claim @store.drafts.is_empty() and @store.room() == @store.max_nodes - @store.arena.runs.size
 
   // An operation leaves every number as it was, and if it fails, it leaves the same room too.
+  claim every pub method except [keep_only] { @store.extends(old @store) }
   claim every pub method except [keep_only] { @keeps_all_of(old self) }
   claim every pub method except [keep_only] {
     if fails { @node_count() == (old self).node_count() }
@@ -320,6 +321,7 @@ pub fn Pool.pow(edit self, base: Giant, exponent: Giant) -> Giant fails OverBudg
 
   x = @magnitude(base)
   count = @magnitude(exponent)
+  proof powers.odd_powers_keep_the_sign(magnitude_of(first), second)
   is_odd = shift.drops_ones(@store, count, one)
   @make(base.is_negative and is_odd, (edit store) => powers.raise(edit store, x, count))
 }
@@ -362,11 +364,11 @@ pub fn Pool.read(edit self, text: Str) -> Giant fails Malformed | NegativeExpone
   syntax.check(text)
   start = @store.checkpoint()
   n = evaluate(edit self, text) catch failure {
-    @store.roll_back(start, kept: [], earlier: proof_only(old @store))
+    @store.roll_back(start, kept: [])
     fail failure
   }
 
-  @store.roll_back(start, kept: [@magnitude(n)], earlier: proof_only(old @store))
+  @store.roll_back(start, kept: [@magnitude(n)])
   n
 }
 
@@ -390,11 +392,11 @@ pub fn Pool.load(edit self, saved: Str) -> List<Giant> fails Damaged | OverBudge
   listed = saving.parse(saved)
   start = @store.checkpoint()
   numbers = loading.load(edit @store, listed) catch failure {
-    @store.roll_back(start, kept: [], earlier: proof_only(old @store))
+    @store.roll_back(start, kept: [])
     fail failure
   }
 
-  @store.roll_back(start, kept: numbers.map(n => n.magnitude), earlier: proof_only(old @store))
+  @store.roll_back(start, kept: numbers.map(n => n.magnitude))
   numbers.map(n => @signed(n.is_negative, n.magnitude))
 }
 

@@ -16,11 +16,15 @@ pub fn raise(edit store: Store, base: Natural, exponent: Natural) -> Natural {
     store.holds(result) and store.value(result) == value.power(count)
   }
 
+  proof powers_of_one(count)
   if exponent == zero { return one }
   if exponent == one or base == zero or base == one { return base }
 
   var runs = Runs(store, base)
   twos = if runs.next_is_ones() { zero } else { runs.next(store) }
+  spec odd = value / pow2(store.value(twos))
+  proof shift.lowest_one_decides(value, runs.passed(), store.value(twos))
+  proof twos_move_the_power(odd, store.value(twos), count)
   odd_power = if runs.remaining() == 1 and runs.next(store) == one {
     one
   } else if exponent.bits < max_word {
@@ -47,12 +51,19 @@ fn by_products(edit store: Store, base: Natural, exponent: Int) -> Natural {
   start = store.checkpoint()
   var power = base, reached = 1
   for bits_left in reverse 0..exponent.bit_width() - 1 {
+    invariant store.follows(old store, true) and reached == exponent >> bits_left
+    invariant store.holds(power) and store.value(power) == value.power(reached)
+
     target = exponent >> bits_left
     while reached < target {
+      invariant store.follows(old store, true) and 1 <= reached <= target
+      invariant store.holds(power) and store.value(power) == value.power(reached)
+
+      proof power_of_sum(value, reached, reached)
       squares = reached <= target - reached and is_worth_squaring(store, power)
       power = product.multiply(edit store, power, if squares { power } else { base })
       reached += if squares { reached } else { 1 }
-      store.roll_back(start, kept: [power], earlier: proof_only(old store))
+      store.roll_back(start, kept: [power])
     }
   }
 
@@ -65,4 +76,31 @@ fn is_worth_squaring(store: Store, n: Natural) -> Bool {
   proved require store.holds(n)
 
   store.width(n).bits / 64 <= Runs(store, n).remaining()
+}
+
+proof fn powers_of_one(count: Int) {
+  decreases max(count, 0)
+  claim Int(1).power(count) == 1
+
+  if count > 0 { powers_of_one(count - 1) }
+}
+
+proof fn twos_move_the_power(odd: Int, twos: Int, count: Int) {
+  require twos >= 0, count >= 0
+  decreases count
+  claim (odd * pow2(twos)).power(count) == odd.power(count) * pow2(twos * count)
+
+  if count > 0 {
+    twos_move_the_power(odd, twos, count - 1)
+    pow2_of_sum(twos, twos * (count - 1))
+  }
+}
+
+pub proof fn odd_powers_keep_the_sign(magnitude: Int, count: Int) {
+  require count >= 0
+  decreases count
+  claim (-magnitude).power(count)
+    == if count % 2 == 1 { -magnitude.power(count) } else { magnitude.power(count) }
+
+  if count > 0 { odd_powers_keep_the_sign(magnitude, count - 1) }
 }

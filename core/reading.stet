@@ -15,16 +15,28 @@ type Waiting = parenthesis | add(Size) | negate | multiply | raise(Size)
 
 type Reader { values: List<Giant> = [], waiting: List<Waiting> = [], scratch: Scratch }
 
+// The pool still has all that it had before the reading began.
+spec fn Reader.is_in(self, pool: Pool) -> Bool { pool.store.extends(@scratch.start.store) }
+
 // The text has to be well formed.
 fn evaluate(edit pool: Pool, text: Str) -> Giant {
+  claim pool.store.extends(old pool.store) and pool.max_nodes() == (old pool).max_nodes()
+
   var reader = Reader { scratch: Scratch(pool.store) }, tokens = syntax.Tokens(text)
-  while tokens.next() is some(token) { reader.accept(edit pool, token) }
+  while tokens.next() is some(token) {
+    invariant reader.is_in(pool)
+
+    reader.accept(edit pool, token)
+  }
 
   reader.end_sum(edit pool)
   reader.values[0]
 }
 
 fn Reader.accept(edit self, edit pool: Pool, token: syntax.Token) {
+  proved require @is_in(pool)
+  claim @is_in(pool)
+
   match token {
     :number(digits) =>
       @values.push(@step(edit pool, (edit inner) => from_digits(edit inner, digits)))
@@ -53,6 +65,9 @@ fn from_digits(edit pool: Pool, digits: Str) -> Giant {
 // Ends a term that has another after it. A running total would be copied once for every term, so
 // a partial sum waits until the terms after it weigh as much as it does, as in a binary counter.
 fn Reader.end_term(edit self, edit pool: Pool) {
+  proved require @is_in(pool)
+  claim @is_in(pool)
+
   while @waiting.last() is some(:raise(_) | :multiply | :negate) { @finish_last(edit pool) }
 
   var weight = @last_weight(0)
@@ -72,12 +87,18 @@ fn Reader.last_weight(self, of_parts: Size) -> Size {
 
 // Ends the innermost parenthesis, or else the whole expression.
 fn Reader.end_sum(edit self, edit pool: Pool) {
+  proved require @is_in(pool)
+  claim @is_in(pool)
+
   while @waiting.last() is some(last) and last != :parenthesis { @finish_last(edit pool) }
   _ = @waiting.pop()
 }
 
 // Does the last operation that's waiting, and puts its answer in the place of its operands.
 fn Reader.finish_last(edit self, edit pool: Pool) {
+  proved require @is_in(pool)
+  claim @is_in(pool)
+
   top = @values.size - 1
   b = @values[top]
   match @waiting.pop() {
@@ -103,7 +124,7 @@ fn times(edit pool: Pool, a: Giant, b: Giant) -> Giant {
   }
 }
 
-fn Reader.combine(
+inline fn Reader.combine(
   edit self,
   edit pool: Pool,
   operation: fn(edit Pool, Giant) -> Giant fails OverBudget,
@@ -116,7 +137,11 @@ fn Reader.combine(
 }
 
 // Makes a number from those in `values`, and only fails if it doesn't fit beside them.
-fn Reader.step(edit self, edit pool: Pool, make: fn(edit Pool) -> Giant fails OverBudget) -> Giant {
+inline fn Reader.step(
+  edit self,
+  edit pool: Pool,
+  make: fn(edit Pool) -> Giant fails OverBudget,
+) -> Giant {
   if @scratch.is_due(pool.store, @values.size) { _ = @free_scratch(edit pool) }
   make(edit pool) catch failure {
     if not @free_scratch(edit pool) { fail failure }
@@ -125,5 +150,8 @@ fn Reader.step(edit self, edit pool: Pool, make: fn(edit Pool) -> Giant fails Ov
 }
 
 fn Reader.free_scratch(edit self, edit pool: Pool) -> Bool {
+  proved require @is_in(pool)
+  claim @is_in(pool)
+
   @scratch.free(edit pool.store, kept: @values.map(n => n.magnitude))
 }

@@ -6,7 +6,7 @@ import ./natural { Natural }
 import ./store { Checkpoint, Store }
 
 pub type Scratch {
-  start: Checkpoint,
+  pub readonly start: Checkpoint,
   nodes_before: Size,
   nodes_kept: Size = 0,  // Of its own, when it last freed some.
 }
@@ -23,7 +23,7 @@ pub fn Scratch.is_due(self, store: Store, kept_count: Size) -> Bool {
 // Frees all that the operation has made, except what `kept` needs. Returns whether that made room.
 pub fn Scratch.free(edit self, edit store: Store, kept: [Natural]) -> Bool {
   room = store.room()
-  store.roll_back(@start, kept, earlier: proof_only(store))
+  store.roll_back(@start, kept)
   @nodes_kept = store.arena.runs.size - @nodes_before
   store.room() > room
 }

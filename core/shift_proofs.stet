@@ -34,7 +34,7 @@ proof fn cut_in_run(n: Int, at: Int, count: Int) {
 }
 
 // Run `at` is the lowest that's of ones.
-proof fn lowest_one_decides(n: Int, at: Int, count: Int) {
+pub proof fn lowest_one_decides(n: Int, at: Int, count: Int) {
   spec zeros = low_runs(n, at)
   spec high = high_runs(n, at)
 

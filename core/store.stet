@@ -293,7 +293,7 @@ pub fn Store.copy_from(edit self, source: Store, n: Natural) -> Natural {
   copy_of(n, copies)
 }
 
-spec fn are_copies(copies: Map<Natural, Natural>, source: Values, target: Values) -> Bool {
+pub spec fn are_copies(copies: Map<Natural, Natural>, source: Values, target: Values) -> Bool {
   every n: Natural {
     if copies.get(n) is some(made) { 0 <= source.of(n) and source.of(n) == target.of(made) }
   }
@@ -328,23 +328,36 @@ fn Store.stored_parts(self, n: Natural) -> List<Natural> {
 pub inline fn Store.scoped(edit self, make: fn(edit Store) -> Natural fails OverBudget) -> Natural {
   before = @checkpoint()
   made = make(edit self) catch failure {
-    @roll_back(before, kept: [], earlier: proof_only(old self))
+    @roll_back(before, kept: [])
     fail failure
   }
 
-  @roll_back(before, kept: [made], earlier: proof_only(old self))
+  @roll_back(before, kept: [made])
   made
 }
 
-pub data Checkpoint { age: Size, draft_count: Size, lent: Size }
+pub type Checkpoint {
+  age: Size,
+  draft_count: Size,
+  lent: Size,
+  pub readonly store: ProofOnly<Store>,  // As it was then.
+}
+  claim @age == @store.arena.by_age.size and @draft_count == @store.drafts.size
+  claim @lent == @store.lent
 
 pub fn Store.checkpoint(self) -> Checkpoint {
-  Checkpoint { age: @arena.by_age.size, draft_count: @drafts.size, lent: @lent }
+  Checkpoint {
+    age: @arena.by_age.size,
+    draft_count: @drafts.size,
+    lent: @lent,
+    store: proof_only(self),
+  }
 }
 
-// Frees all that has been made since a checkpoint, except what `kept` needs. `earlier` is the store
-// as it was then.
-pub fn Store.roll_back(edit self, to: Checkpoint, kept: [Natural], earlier: ProofOnly<Store>) {
+// Frees all that has been made since a checkpoint, except what `kept` needs.
+pub fn Store.roll_back(edit self, to: Checkpoint, kept: [Natural]) {
+  spec earlier = to.store
+
   require to.lent <= @lent
   claim @lent == to.lent
     and @drafts.size == to.draft_count
@@ -353,9 +366,7 @@ pub fn Store.roll_back(edit self, to: Checkpoint, kept: [Natural], earlier: Proo
     if (old self).holds(n) { @value(n) == (old self).value(n) }
   }
 
-  claim if (old self).builds_on(earlier)
-      and to.age == earlier.arena.by_age.size
-      and to.draft_count == earlier.drafts.size {
+  claim if (old self).builds_on(earlier) {
     @follows(earlier, true)
       and if kept.is_empty() and to.draft_count == 0 { @arena.runs.size == earlier.arena.runs.size }
   }
@@ -363,9 +374,7 @@ pub fn Store.roll_back(edit self, to: Checkpoint, kept: [Natural], earlier: Proo
   @lent = to.lent
   @drop_drafts(to.draft_count)
   @keep_only(kept, from_age: to.age)
-  proof if (old self).extends(earlier) and to.age == earlier.arena.by_age.size {
-    older_numbers_survive(earlier, old self, self)
-  }
+  proof if (old self).extends(earlier) { older_numbers_survive(earlier, old self, self) }
 }
 
 // Frees the numbers that neither `roots` nor the drafts need, apart from the oldest `from_age`. The
