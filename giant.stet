@@ -20,6 +20,7 @@ import ./core/product
 import ./core/runs
 import ./core/saving
 import ./core/scratch { Scratch }
+import ./core/seal { is_intact, is_sealed }
 import ./core/shift
 import ./core/spelling { lengths_of, width_of }
 import ./core/store { Stamp, Store, one_form }
@@ -377,6 +378,7 @@ pub fn Pool.read(edit self, text: Str) -> Giant fails Malformed | NegativeExpone
 // none of the pool's nodes.
 pub fn Pool.save(self, numbers: [Giant]) -> Text {
   claim every n in numbers { @contains(n) }
+  claim is_sealed(result.bytes)
 
   signed = numbers.map(n => Signed { is_negative: n.is_negative, magnitude: @magnitude(n) })
   saving.text(listing.of(@store, signed))
@@ -385,6 +387,7 @@ pub fn Pool.save(self, numbers: [Giant]) -> Text {
 // Returns the numbers that `save` was given, by any pool. Damaged text is refused before any of
 // them is made.
 pub fn Pool.load(edit self, saved: Str) -> List<Giant> fails Damaged | OverBudget {
+  claim if not is_intact(saved.bytes) { fails Damaged }
   claim if succeeds {
     every n in result { @contains(n) }
   }
@@ -398,6 +401,16 @@ pub fn Pool.load(edit self, saved: Str) -> List<Giant> fails Damaged | OverBudge
 
   @store.roll_back(start, kept: numbers.map(n => n.magnitude))
   numbers.map(n => @signed(n.is_negative, n.magnitude))
+}
+
+// So by the claims of `save` and `load`, a text that's cut short or has a byte changed is refused.
+pub proof fn damage_shows(saved: [u8], at: Int, byte: u8) {
+  require is_sealed(saved), 0 <= at < saved.size
+  claim not is_intact(saved[..at])
+  claim byte == saved[at] or not is_intact(saved.with_item_at(at, byte))
+
+  seal.cutting_breaks_it(saved, at)
+  if byte != saved[at] { seal.changing_breaks_it(saved, at, byte) }
 }
 
 fn Pool.magnitude(self, n: Giant) -> Natural {

@@ -3,7 +3,6 @@
 import ./listing { Listing, Signed }
 import ./natural { Natural, in_slot, max_word, word, zero }
 import ./seal
-import ./syntax { white_space }
 
 // A text isn't one that was saved, or has been cut short or changed since.
 pub data Damaged {}
@@ -13,6 +12,8 @@ Damaged is Shown {
 }
 
 pub fn text(listing: Listing) -> Text {
+  claim seal.is_sealed(result.bytes)
+
   var out = ""
   for part in listing.parts {
     for at, length in part {
@@ -38,7 +39,7 @@ fn write_natural(edit out: Text, n: Natural) {
 
 // A right checksum doesn't show that the text was saved, since anyone can work one out.
 pub fn parse(saved: Str) -> Listing {
-  var rest = seal.contents(saved.bytes.trim_chars(white_space)) else fail Damaged {}
+  var rest = seal.contents(saved) else fail Damaged {}
   var listing = Listing {}
   while rest.find(';') is some(end) {
     listing.parts.push(parse_part(rest[..end], listing.parts.size))

@@ -1,13 +1,28 @@
 // Puts a text between brackets, with a checksum, so that damage to it shows.
 
 import crc
+import ./syntax { white_space }
 
 const opening = "giant1["
 const digit_count = 8
 const hex_digits = "0123456789abcdef"
 
-// The contents mustn't have a closing bracket of their own.
+// It has its opening, a right checksum, and just one closing bracket, which is at its end.
+pub spec fn is_sealed(text: [u8]) -> Bool {
+  end = text.size - digit_count - 1
+  end >= opening.size
+    and text[..opening.size] == opening.bytes
+    and (every at, byte in text { (byte == ']') == (at == text.size - 1) })
+    and every at in 0..digit_count { text[end + at] == digit(crc.crc32_of(0, text[..end]), at) }
+}
+
+// The same, once the white space around it is taken off.
+pub spec fn is_intact(text: [u8]) -> Bool { is_sealed(text.trim_chars(white_space)) }
+
 pub fn around(contents: Str) -> Text {
+  proved require every byte in contents.bytes { byte != ']' }
+  claim is_sealed(result.bytes)
+
   var text = "{opening}{contents}="
   checksum = crc.crc32(0, text)
   for at in 0..digit_count { text.push(digit(checksum, at)) }
@@ -16,7 +31,10 @@ pub fn around(contents: Str) -> Text {
 }
 
 // Returns none if the seal is broken.
-pub fn contents(text: [u8]) -> [u8]? {
+pub fn contents(padded: [u8]) -> [u8]? {
+  claim result is none or is_intact(padded)
+
+  text = padded.trim_chars(white_space)
   end = text.size - digit_count - 1
   if end < 0 or text.find(']') != text.size - 1 { return none }
 
@@ -30,3 +48,29 @@ pub fn contents(text: [u8]) -> [u8]? {
 
 // Digits are numbered from the highest.
 fn digit(checksum: u32, at: Int) -> u8 { hex_digits[Int((checksum >> (28 - 4 * at)) & 15)] }
+
+pub proof fn cutting_breaks_it(text: [u8], size: Int) {
+  require is_sealed(text), 0 <= size < text.size
+  claim not is_intact(text[..size])
+}
+
+pub proof fn changing_breaks_it(text: [u8], at: Int, byte: u8) {
+  spec changed = text.with_item_at(at, byte)
+  spec end = text.size - digit_count - 1
+
+  require is_sealed(text), 0 <= at < text.size, byte != text[at]
+
+  claim not is_intact(changed)
+
+  if at < end {
+    crc.crc32_shows_change(0, text[..end], at, byte)
+    prove changed[..end] == text[..end].with_item_at(at, byte)
+    digits_give_the_checksum(crc.crc32_of(0, text[..end]), crc.crc32_of(0, changed[..end]))
+  } else {
+    prove changed[..end] == text[..end]
+  }
+}
+
+proof fn digits_give_the_checksum(a: u32, b: u32) {
+  claim a == b or any at in 0..digit_count { digit(a, at) != digit(b, at) }
+}
