@@ -1,5 +1,6 @@
 import crc
 import giant { Damaged, Giant, OverBudget, Pool }
+import random
 import ./samples { Sample, edge_values, expect_value }
 
 // Texts that were saved have to go on loading, so these mustn't change. Their checksums are zlib's.
@@ -177,6 +178,27 @@ test "no forged text panics, or costs anything if it's refused" (pieces: List<Pi
 
   var roomy = Pool(max_nodes: 100_000)
   expect roomy.save(roomy.load(pool.save(loaded))) == pool.save(loaded)
+}
+
+const forged_words = [1, 2, 63, 64, 1 << 61, 1 << 62, Int.max_value()]
+
+test "forged parts that refer to each other load as the number that's printed" (seed: u32) {
+  var rng = random.new(seed), contents = ""
+  count = 1 + rng.below(6)
+  for at in 0..count {
+    lengths = List.filled_by(1 + rng.below(3), _ => {
+      is_part = at > 0 and rng.chance(0.5)
+      if is_part { "#{rng.below(at)}" } else { "{forged_words[rng.below(forged_words.size)]}" }
+    })
+
+    contents.add(lengths.join(",") + ";")
+  }
+
+  var pool = Pool(max_nodes: 1_000_000), fresh = Pool(max_nodes: 1_000_000)
+  loaded = pool.load(forged("{contents}#{count - 1}"))
+  text = pool.text(loaded[0])
+  expect fresh.save([fresh.read(text)]) == pool.save(loaded)
+  expect fresh.node_count() == pool.node_count() and pool.read(text) == loaded[0]
 }
 
 test "a list that doesn't fit is over budget, and costs nothing" {
