@@ -3,7 +3,7 @@
 ## Open questions about the spec
 - **Does the budget cover a text's own scratch?** Here it doesn't. Reading and loading take some
   memory in proportion to their text, for its parentheses, digits and lists. That's outside the
-  budget, so that a pool of 0 nodes can read any text whose numbers are plain words.
+  budget, so that a pool of 0 nodes can read any text whose values all stay plain words.
 - **How much room is "room" to load?** More than the numbers' own nodes, if they have giant runs.
   Loading works out each number's width again, so that a forged one can't get in, and that takes
   scratch nodes as any sum does.
@@ -35,18 +35,14 @@
 - A number prints in decimal up to 128 bits, unless the caller says otherwise.
 - A shift by a negative count goes the other way.
 - A negative exponent for `pow` or `power_of_two`, or a negative `top` for `tower`, panics.
-- 0^0 is 1. An exponent of 2^63 or more is over budget at once, unless the base is 0 or plus or minus
-  a power of two.
 - `bit_length` and `run_lengths` ignore the sign. Runs are listed from the lowest, and end with ones.
 - Magnitudes up to 2^63 are plain words. They take no nodes, and always print in decimal.
 - In a printed expression, powers that are fewer than 16 bits apart share a coefficient, as in
   `3*2^1000`, and those below 2^64 are gathered into a decimal.
-- Malformed and damaged text fail as such, whatever the budget.
 - Every part of an expression is worked out, so `0 * 2^(0-1)` fails. Of several negative exponents,
   the one that's reported is the first to end in the text.
 - White space, in an expression or around a saved text, is spaces, tabs, line feeds and carriage
   returns.
-- A long flat sum takes neither time nor room that grows with the square of its length.
-- A saved text has at most 100 bytes, plus 40 for each number and 40 for each node that they need.
-  Lists of equal values give the same text.
+- A long flat sum takes neither time nor room that grows with the square of its length. One whose
+  terms and running total are all plain words takes no nodes.
 - A forged text with a right checksum loads as the numbers that it spells, if it spells any.

@@ -19,6 +19,11 @@ fn main() {
   Console.print(pool.text(pool.sub(pool.mul(t, t), product)))  // 1
 
   pool.keep_only([product])  // This frees all the other results.
+
+  saved = pool.save([product, pool.read("10^100")])  // One line of text, to load in any later run.
+  var later = Pool(max_nodes: 1_000_000)
+  numbers = later.load(saved)
+  Console.print(later.text(numbers[0]))  // 2^2^65537 - 1
 }
 ```
 
@@ -29,10 +34,13 @@ demo/main.stet is a longer tour. Build it with `stet build demo/main.stet -o tmp
 | `giant.of(int)`, `pool.from_big(integer)` | Make a `Giant` from an Int or a `big.Integer`. |
 | `pool.power_of_two(e)`, `pool.tower(height, top)` | Make 2^e, or 2^2^…^top. `top` is 1 unless given. |
 | `pool.add(a, b)`, `sub`, `mul` | Exact arithmetic. |
+| `pool.pow(base, e)` | base^e, where 0^0 is 1. An e of 2^63 or more is over budget at once, unless the base is 0 or plus or minus a power of two. |
 | `pool.shl(n, count)`, `shr` | Shift by a giant count. `shr` rounds down. |
 | `pool.compare(a, b)`, `a == b` | `compare` returns -1, 0 or 1. A Giant can also be a Map's key. |
 | `n.neg()`, `n.abs()`, `n.sign()` | These need no pool. |
 | `pool.text(n, decimal_bits, max_size)` | Decimal up to 128 bits, and then an expression. It fails with `TooLong` above 16 MiB. The last two arguments change those limits. |
+| `pool.read(text)` | The value of an expression, such as any that `text` returns. |
+| `pool.save(numbers)`, `pool.load(text)` | Turn a list into one line of text and back, even if it's too long to print. |
 | `n.to_int()`, `pool.to_big(n, max_bits)` | Convert back, or return none if it doesn't fit. |
 | `pool.bit_length(n)`, `pool.run_lengths(n)` | Show how the number is made up. |
 | `pool.keep_only(numbers)` | Frees every other number. |
@@ -47,6 +55,50 @@ taken as it's needed: 8 bytes for a node, and about 100 more for a stored number
 A pool holds every result until you call `keep_only`, so call that in long loops. Don't use a number
 that you didn't keep, or another pool's: the pool's methods panic, and `==` on it can't be trusted.
 A freed number stays freed, even if its value is made again.
+
+## Reading
+An expression has decimals of any length, `+`, `-`, `*`, `^` and parentheses, with any spaces, tabs
+or line ends around them. `^` binds tightest and groups from the right. Then comes `*`, and then `+`
+and `-` from the left. A minus sign may also begin the text or follow an opening parenthesis, and
+negates the first term. So `-2^2` is -4, and `2^-1` is malformed.
+
+| `read` fails with | When |
+|-|-|
+| `Malformed { offset }` | The text isn't an expression, whatever the budget. The offset is that of the first byte that can't continue one, from 0, or the text's size if it stops early. |
+| `NegativeExponent { offset }` | An exponent is negative. The offset is that of its `^`. |
+| `OverBudget` | The nodes ran out first. A long sum needs about twice its answer's, or more if its runs are giant. |
+
+## Saving and loading
+`save` never fails, and takes none of the budget. Its text depends only on the numbers' values, and
+has at most 100 bytes, plus 40 for each number and 40 for each node that they need. This is the list
+2^2^65537 - 1, -5:
+
+    giant1[65537,1;#0;#1,-5=b3890d73]
+
+- After `giant1[` come the parts, each ended by `;`. A part is a magnitude above 2^63, written as
+  its run lengths from the lowest, with commas between. The last run is of ones.
+- A length of up to 2^63 is a decimal. Any other is `#` and the position of an earlier part, from 0.
+  So here part 0 is 2^65537, and part 1 is that many ones.
+- Each part is written once, straight after any of its lengths that are new. The list is gone
+  through in order, and each part's lengths from the lowest.
+- Then come the list's numbers, with commas between. Each is written as a length is, with `-` before
+  it if it's negative.
+- After `=` is the CRC-32 of all the text up to and including it, in eight lowercase hex digits, and
+  then the only `]`.
+
+`load` ignores white space around the text. It fails with `Damaged` if the text was cut short or had
+a character changed, whatever the budget. It works out each part's width with sums, so numbers that
+have giant runs need scratch nodes too. They may load in little more than their own nodes, but it's
+far quicker with four times as many, and sums of tall towers can need over three times.
+
+## Text from strangers
+No text can panic `read` or `load`, exceed the budget or give a value a second form. But numbers
+aren't assumed to be hostile, and the pool's hash has no key. So a stranger's text can:
+- **Take a very long time.** Storing numbers that are chosen to collide takes time that grows with
+  the square of their count: 2.7 s for 40,000, in place of 12 ms. Even a short power can take
+  seconds to use up a million nodes. Limit the text's size, the budget and the time yourself.
+- **Defeat the check for another pool's number,** if your program mixes up its pools.
+- **Be any numbers that they like.** The checksum catches accidents, and isn't a signature.
 
 ## Speed
 These are from bench/main.stet, on one core.
@@ -68,15 +120,26 @@ right shift costs about as much as a sum. A product takes a shift and a sum for 
 one factor, but where both have long stretches of short runs, of up to 2,048 bits each, those are
 multiplied in binary. The budget limits memory, and not time.
 
+Reading takes 0.15 s for the 621,260 bytes that 3^1000000 prints as, and 0.3 s for a tower 100,000
+high. A flat sum's terms are paired off, so its time is nearly linear, but a product's factors are
+multiplied from the left. Loading the result of those 400 steps takes 0.04 s, or 2 s in a pool that's
+only a tenth larger than it.
+
 ## What's proved
-The claims are in giant.stet, and compare each call with exact integers of any size. They cover every
-call that returns or fails, and say nothing of one that panics or never ends.
+The claims are in giant.stet, and compare the arithmetic with exact integers of any size. They cover
+every call that returns or fails, and say nothing of one that panics or never ends.
 - **Answers are exact.** That's every sum, difference, product, shift, power, tower and comparison,
   each conversion from or to an Int or a `big.Integer`, and a number's sign, width and run lengths.
-- **Each value has one form.** Two numbers that a pool has are `==` exactly when they're equal.
+- **Each value has one form.** Two numbers that a pool has are `==` exactly when they're equal. That
+  includes any that were read or loaded, from any text.
 - **A pool never holds more run lengths than the budget that you gave it,** even in the middle of an
   operation. Scratch memory outside the pool, such as printing's, isn't covered.
-- **A failure costs nothing.** Every number keeps its value, and the pool has the same room.
+- **A failure costs nothing.** Every number keeps its value, and the pool has the same room. That
+  includes text that's refused.
+- **A saved text that's cut short, or has one byte changed, fails as damaged,** in any pool.
+- **Listing numbers as parts, and making them again from those, keeps their values.** Those claims
+  are in core/listing.stet and core/loading.stet. The steps between, which write the parts as text
+  and parse it, are only tested, and so is the way that `save` and `load` join them up.
 - **A kept number never changes, and a freed one never comes back,** whatever is made afterward. No
   call on a pool returns if it's given a number that the pool doesn't have, apart from `has`.
 - **A decimal is exactly the number,** and is refused only if it's longer than `max_size`. No text
@@ -91,7 +154,7 @@ call that returns or fails, and say nothing of one that panics or never ends.
   | A shift, if the number and the answer have up to 2^63 bits, except a negative number's to the right | Its runs, and 1 more |
   | `from_big` | 64 for each limb |
 
-Products by limbs and long decimals rely on the claims of Stet's `big`.
+Products by limbs and long decimals rely on the claims of Stet's `big`, and the checksum on `crc`'s.
 
 ## What's only tested
 - That calls on a pool's own numbers end, and don't panic. They're run against `big.Integer` where
@@ -100,11 +163,15 @@ Products by limbs and long decimals rely on the claims of Stet's `big`.
 - That the operations outside that table succeed when there's room.
 - That an expression reads back as the same number, and is refused only if it's too long. Its terms
   are proved to add up to the number, but writing them out is only tested.
+- That `read` gives an expression's value, or the right error and offset. It's run against a plain
+  reader in tests/grammar.tests. Each sum, product and power that it asks for is proved exact.
+- That a saved text loads as the same numbers, depends only on their values and is within its size.
+- That no text panics `read` or `load`. Parentheses are tried a million deep.
 - That a sum's tables and a product's limbs count against the budget, that an operation leaves only
   its result behind, and that `keep_only` frees all that its list doesn't need.
 - That numbers with few runs are cheap. That's tried on the shapes in tests/cost.tests and
   tests/towers.tests, under budgets that are too tight for a slow method. test/growth.stet times the
-  work that takes no nodes.
+  work that takes no nodes, and reading and loading.
 
 ## What's checked at run time
 A number from another pool is refused unless its slot, its serial and a 64-bit hash of its value all
