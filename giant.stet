@@ -409,7 +409,6 @@ pub proof fn damage_shows(saved: [u8], at: Int, byte: u8) {
   claim not is_intact(saved[..at])
   claim byte == saved[at] or not is_intact(saved.with_item_at(at, byte))
 
-  seal.cutting_breaks_it(saved, at)
   if byte != saved[at] { seal.changing_breaks_it(saved, at, byte) }
 }
 

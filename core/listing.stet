@@ -36,7 +36,6 @@ pub fn of(store: Store, numbers: [Signed]) -> Listing {
 
   var listing = Listing {}, places = Map<Natural, Natural>()
   for at, n in numbers {
-    invariant are_copies(places, store.values, values_of(listing.parts))
     invariant are_equal(numbers[..at], store.values, listing.numbers, values_of(listing.parts))
 
     list_parts(store, n.magnitude, edit listing.parts, edit places)

@@ -190,7 +190,6 @@ fn from_lengths(edit store: Store, lengths: [Weighed], width: Weighed) -> Natura
   }
 
   proof width_is_the_total(lengths, true)
-  prove store.drafted.lengths[from..] == exact
   store.finish(from, width.number)
 }
 

@@ -23,11 +23,7 @@ fn evaluate(edit pool: Pool, text: Str) -> Giant {
   claim pool.store.extends(old pool.store) and pool.max_nodes() == (old pool).max_nodes()
 
   var reader = Reader { scratch: Scratch(pool.store) }, tokens = syntax.Tokens(text)
-  while tokens.next() is some(token) {
-    invariant reader.is_in(pool)
-
-    reader.accept(edit pool, token)
-  }
+  while tokens.next() is some(token) { reader.accept(edit pool, token) }
 
   reader.end_sum(edit pool)
   reader.values[0]

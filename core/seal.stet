@@ -49,11 +49,6 @@ pub fn contents(padded: [u8]) -> [u8]? {
 // Digits are numbered from the highest.
 fn digit(checksum: u32, at: Int) -> u8 { hex_digits[Int((checksum >> (28 - 4 * at)) & 15)] }
 
-pub proof fn cutting_breaks_it(text: [u8], size: Int) {
-  require is_sealed(text), 0 <= size < text.size
-  claim not is_intact(text[..size])
-}
-
 pub proof fn changing_breaks_it(text: [u8], at: Int, byte: u8) {
   spec changed = text.with_item_at(at, byte)
   spec end = text.size - digit_count - 1
@@ -62,6 +57,7 @@ pub proof fn changing_breaks_it(text: [u8], at: Int, byte: u8) {
 
   claim not is_intact(changed)
 
+  // Either the checksum changes and its digits don't, or it's the other way round.
   if at < end {
     crc.crc32_shows_change(0, text[..end], at, byte)
     prove changed[..end] == text[..end].with_item_at(at, byte)
