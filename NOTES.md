@@ -9,8 +9,8 @@
   scratch nodes as any sum does.
 
 ## Rules that must always hold
-1. Equal numbers are stored in the same way, and are `==`, however I computed them. Even a saved text
-   that's forged by hand can't give a value a second form.
+1. Equal numbers are stored in the same way, and are `==`, however I computed them. Even a saved
+   text that's forged by hand can't give a value a second form.
 2. Every sum, difference, shift, product, power and comparison is the one that binary arithmetic
    gives.
 3. My pool never holds more nodes than its budget.

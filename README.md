@@ -122,8 +122,8 @@ multiplied in binary. The budget limits memory, and not time.
 
 Reading takes 0.15 s for the 621,260 bytes that 3^1000000 prints as, and 0.3 s for a tower 100,000
 high. A flat sum's terms are paired off, so its time is nearly linear, but a product's factors are
-multiplied from the left. Loading the result of those 400 steps takes 0.04 s, or 2 s in a pool that's
-only a tenth larger than it.
+multiplied from the left. Loading the result of those 400 steps takes 0.04 s, or 2 s in a pool
+that's only a tenth larger than it.
 
 ## What's proved
 The claims are in giant.stet, and compare the arithmetic with exact integers of any size. They cover
