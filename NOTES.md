@@ -1,12 +1,10 @@
 # Notes
 
 ## Open questions about the spec
-- **Does the budget cover a text's own scratch?** Here it doesn't. Reading and loading take some
-  memory in proportion to their text, for its parentheses, digits and lists. That's outside the
-  budget, so that a pool of 0 nodes can read any text whose values all stay plain words.
-- **How much room is "room" to load?** More than the numbers' own nodes, if they have giant runs.
-  Loading works out each number's width again, so that a forged one can't get in, and that takes
-  scratch nodes as any sum does.
+- **What should a budget below what the pool already holds do?** The ticket allows any budget,
+  including 0, and has every number go on working. But then a pool that holds 3 nodes could have a
+  budget of 2, against rule 3. Here rule 3 wins: just that change fails with `BudgetTooSmall`, and
+  the pool keeps its budget and its numbers. To go lower, free some with `keep_only` first.
 
 ## Rules that must always hold
 1. Equal numbers are stored in the same way, and are `==`, however I computed them. Even a saved
@@ -24,10 +22,16 @@
    numbers, given room.
 9. A saved text that's cut short, or has one character changed, is never loaded as any numbers.
 10. No text makes reading or loading panic, however deeply it's nested.
+11. Changing the budget changes none of my numbers, and no other call changes the budget.
+12. An operation that failed only for lack of room works once I've raised the budget enough, and
+    gives the answer that a roomy pool gives.
 
 ## Other rules
 - A node is one stored run length. The budget is the pool's, and includes an operation's scratch, so
   an operation can fail even though its result alone would have fitted.
+- A text's own scratch is outside the budget. Reading and loading take memory in proportion to their
+  text, so a pool of 0 nodes can read any text whose values all stay plain words.
+- Room to load includes the scratch for the sums that work out each number's width again.
 - Comparing, printing, saving and `to_big` take none of the budget, so they work on a full pool.
 - Numbers aren't assumed to be hostile, so the hash has no key. Numbers that are chosen to collide
   are slow to store, and one pool's can pass for another's.
