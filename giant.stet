@@ -27,6 +27,7 @@ import ./core/store { Stamp, Store, one_form }
 import ./core/sum
 import ./core/syntax
 
+pub type BudgetTooSmall = store.BudgetTooSmall
 pub type Damaged = saving.Damaged
 pub type Malformed = syntax.Malformed
 pub type OverBudget = store.OverBudget
@@ -77,7 +78,7 @@ pub type Pool { store: Store }
   claim every pub method except [keep_only] {
     if fails { @node_count() == (old self).node_count() }
   }
-  claim every pub method { @max_nodes() == (old self).max_nodes() }
+  claim every pub method except [set_max_nodes] { @max_nodes() == (old self).max_nodes() }
 
   // A number that has been freed never comes back, whatever takes its place.
   claim every pub method { @revives_nothing_of(old self) }
@@ -152,6 +153,15 @@ pub fn Pool.new(max_nodes: Size) -> Pool {
 }
 
 pub fn Pool.max_nodes(self) -> Size { @store.max_nodes }
+
+// Changes the budget. A pool never holds more than its budget, so one that's below `node_count()`
+// is refused, and the old one stays.
+pub fn Pool.set_max_nodes(edit self, max_nodes: Size) fails BudgetTooSmall {
+  claim fails == (max_nodes < (old self).node_count())
+  claim @max_nodes() == if succeeds { max_nodes } else { (old self).max_nodes() }
+
+  @store.set_max_nodes(max_nodes)
+}
 
 // Returns how many nodes are in use.
 pub fn Pool.node_count(self) -> Size {

@@ -26,6 +26,15 @@ OverBudget is Shown {
   }
 }
 
+// A pool can't have a budget of `max_nodes`, because it already holds `node_count`.
+pub data BudgetTooSmall { max_nodes: Size, node_count: Size }
+
+BudgetTooSmall is Shown {
+  fn text(self) -> Text {
+    "the pool holds more nodes than that budget (max_nodes: {@max_nodes}, held: {@node_count})"
+  }
+}
+
 // Tells a stored number from the others that have had its slot. A store never gives out a serial
 // twice. The hash depends only on the value, and tells apart the numbers of different stores.
 pub data Stamp { serial: Int = 0, hash: u64 }
@@ -47,9 +56,15 @@ pub type Store {
   claim are_indexed(@values, @index)
   claim @recent.is_right(@arena, @values)
   claim @drafted.lengths.size == @drafts.size and are_drafted(@values, @drafts, @drafted.lengths)
-  claim every method except [scoped] { @max_nodes == old @max_nodes }
+  claim every method except [scoped, set_max_nodes] { @max_nodes == old @max_nodes }
 
 pub fn Store.new(max_nodes: Size) -> Store { Store { max_nodes } }
+
+pub fn Store.set_max_nodes(edit self, max_nodes: Size) {
+  node_count = @max_nodes - @room()
+  if max_nodes < node_count { fail BudgetTooSmall { max_nodes, node_count } }
+  @max_nodes = max_nodes
+}
 
 // The exact value of a number, or -1 if it isn't here.
 pub spec fn Store.value(self, n: Natural) -> Int {
