@@ -10,6 +10,7 @@ fn main() {
   check_nesting()
   check_loading_back()
   check_unprintable()
+  check_doubling()
 }
 
 // Recursion through this many levels would overflow the stack.
@@ -124,4 +125,23 @@ fn check_unprintable() {
   }
 
   panic("x was loaded into a pool that's too small")
+}
+
+fn check_doubling() {
+  var pool = Pool(max_nodes: 1000), n = giant.of(3), steps = 0
+  while steps < 400 {
+    n = pool.shl(n, n) catch _ {
+      pool.set_max_nodes(2 * pool.max_nodes())
+      continue
+    }
+
+    pool.keep_only([n])
+    steps += 1
+  }
+
+  if pool.node_count() != 321_166 { panic("doubling the budget left {pool.node_count()} nodes") }
+
+  var roomy = Pool(max_nodes: 10_000_000)
+  expected = times_own_power(edit roomy)
+  if pool.save([n]) != roomy.save([expected]) { panic("doubling the budget changed the answer") }
 }

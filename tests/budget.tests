@@ -91,6 +91,30 @@ test "wherever an operation runs out of nodes, it leaves the pool as it was" {
   panic("the operation never fitted")
 }
 
+test "an operation that ran out works once the budget is raised enough, with the same answer" {
+  operation = each(Operation.all)
+  var pool = Pool(max_nodes: 1_000_000)
+  (a, b) = operands(edit pool, each(Shape.all))
+  var roomy = copy pool
+  answer = run(edit roomy, operation, a, b)
+
+  // It's one pool throughout, so each try meets whatever the failures before it left behind.
+  held = pool.node_count()
+  for max_nodes in held..=400 {
+    pool.set_max_nodes(max_nodes)
+    made = run(edit pool, operation, a, b) catch failure {
+      expect failure == OverBudget { max_nodes } and pool.node_count() == held
+      continue
+    }
+
+    expect stored_form(pool, made) == stored_form(roomy, answer)
+    expect pool.node_count() == roomy.node_count() and pool.max_nodes() == max_nodes
+    return
+  }
+
+  panic("the operation never fitted")
+}
+
 test "an operation leaves only its result behind, and repeating it takes no more" {
   operation = each(Operation.all)
   var pool = Pool(max_nodes: 1000)

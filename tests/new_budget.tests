@@ -93,6 +93,54 @@ test "a budget can be just what the pool holds" {
   expect pool.power_of_two(giant.of(100)) fails OverBudget { max_nodes: 3 }
 }
 
+test "a power that could never fit names the new budget" {
+  var pool = Pool(max_nodes: 1000)
+  exponent = pool.tower(5)
+  max_nodes = each(100, 1 << 56)
+  pool.set_max_nodes(max_nodes)
+  expect pool.pow(giant.of(3), exponent) fails OverBudget { max_nodes }
+}
+
+type Step = set_budget(u8) | make(u8) | let_go(u8)
+
+fn expression(key: u8) -> Text { "3*2^2^{Int(key) + 64} - 5" }
+
+test "a pool whose budget keeps changing holds what a roomy one does" (steps: List<Step>) {
+  var pool = Pool(max_nodes: 50), roomy = Pool(max_nodes: 1_000_000), budget = 50
+  var held = Map<u8, Giant>(), expected = Map<u8, Giant>(), freed = List<Giant>()
+  for step in steps {
+    match step {
+      :set_budget(max_nodes) => if max_nodes < roomy.node_count() {
+        expect pool.set_max_nodes(max_nodes) fails BudgetTooSmall { .. }
+      } else {
+        pool.set_max_nodes(max_nodes)
+        budget = max_nodes
+      }
+      :make(key) => {
+        held[key] = pool.read(expression(key)) catch OverBudget(failure) {
+          expect failure.max_nodes == budget
+          budget += 100
+          pool.set_max_nodes(budget)
+          pool.read(expression(key))
+        }
+
+        expected[key] = roomy.read(expression(key))
+      }
+      :let_go(at) => if held.keys().get(at % 4) is some(key) {
+        if held.swap_remove(key) is some(n) { freed.push(n) }
+        _ = expected.swap_remove(key)
+        pool.keep_only(held.values())
+        roomy.keep_only(expected.values())
+      }
+    }
+
+    expect pool.max_nodes() == budget and pool.node_count() <= budget
+    expect pool.node_count() == roomy.node_count()
+    expect pool.save(held.values()) == roomy.save(expected.values())
+    expect not freed.any(n => pool.has(n))
+  }
+}
+
 test "a refusal says how many nodes the pool holds" {
   expect "{BudgetTooSmall { max_nodes: 2, node_count: 3 }}"
     == "the pool holds more nodes than that budget (max_nodes: 2, held: 3)"
