@@ -8,6 +8,7 @@ pub module
 part core/reading
 
 import big
+import cost
 import ./core/binary
 import ./core/exact { magnitude_of, product_fits, shift_fits, shifted, sum_fits, tower_of }
 import ./core/listing { Signed }
@@ -159,6 +160,11 @@ pub fn Pool.max_nodes(self) -> Size { @store.max_nodes }
 pub fn Pool.set_max_nodes(edit self, max_nodes: Size) fails BudgetTooSmall {
   claim fails == (max_nodes < (old self).node_count())
   claim @max_nodes() == if succeeds { max_nodes } else { (old self).max_nodes() }
+  claim @node_count() == (old self).node_count()
+  claim every n: Giant { @contains(n) == (old self).contains(n) }
+  claim never panics
+  claim never allocates
+  claim cost.steps() == 0
 
   @store.set_max_nodes(max_nodes)
 }
