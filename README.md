@@ -44,6 +44,7 @@ demo/main.stet is a longer tour. Build it with `stet build demo/main.stet -o tmp
 | `n.to_int()`, `pool.to_big(n, max_bits)` | Convert back, or return none if it doesn't fit. |
 | `pool.bit_length(n)`, `pool.run_lengths(n)` | Show how the number is made up. |
 | `pool.keep_only(numbers)` | Frees every other number. |
+| `pool.set_max_nodes(max_nodes)` | Changes the budget. |
 | `pool.node_count()`, `pool.max_nodes()`, `pool.has(n)` | Show what the pool holds. |
 
 ## Pools and the budget
@@ -55,6 +56,26 @@ taken as it's needed: 8 bytes for a node, and about 100 more for a stored number
 A pool holds every result until you call `keep_only`, so call that in long loops. Don't use a number
 that you didn't keep, or another pool's: the pool's methods panic, and `==` on it can't be trusted.
 A freed number stays freed, even if its value is made again.
+
+## Changing the budget
+`pool.set_max_nodes(max_nodes)` raises or lowers the budget, and your numbers go on working as they
+are. It's quick however much the pool holds, and takes no memory. No other call changes the budget,
+and a copy of a pool has its own.
+
+```stet
+var pool = Pool(max_nodes: 1000)
+n = pool.read("3^100000") catch giant.OverBudget(_) {
+  pool.set_max_nodes(1_000_000)
+  pool.read("3^100000")
+}
+```
+
+A pool never holds more than its budget, so one that's below `pool.node_count()` fails with
+`BudgetTooSmall { max_nodes, node_count }`, and the old budget stays. To go lower, call `keep_only`
+first. To allow a stranger's text just 1,000 more nodes, set `pool.node_count() + 1000`.
+
+If you raise the budget in a loop, stop at what your memory can hold. Some answers, such as 3^2^64,
+are over every budget.
 
 ## Reading
 An expression has decimals of any length, `+`, `-`, `*`, `^` and parentheses, with any spaces, tabs
@@ -132,8 +153,10 @@ every call that returns or fails, and say nothing of one that panics or never en
   each conversion from or to an Int or a `big.Integer`, and a number's sign, width and run lengths.
 - **Each value has one form.** Two numbers that a pool has are `==` exactly when they're equal. That
   includes any that were read or loaded, from any text.
-- **A pool never holds more run lengths than the budget that you gave it,** even in the middle of an
-  operation. Scratch memory outside the pool, such as printing's, isn't covered.
+- **A pool never holds more run lengths than the budget that you last gave it,** even in the middle
+  of an operation. Scratch memory outside the pool, such as printing's, isn't covered.
+- **Changing the budget changes none of your numbers.** It's refused just when the pool holds more
+  than the new budget. It never panics, loops or allocates, and no other call changes the budget.
 - **A failure costs nothing.** Every number keeps its value, and the pool has the same room. That
   includes text that's refused.
 - **A saved text that's cut short, or has one byte changed, fails as damaged,** in any pool.
@@ -160,7 +183,8 @@ Products by limbs and long decimals rely on the claims of Stet's `big`, and the 
 - That calls on a pool's own numbers end, and don't panic. They're run against `big.Integer` where
   that's feasible, and beyond it against a plain model of signed powers of two. Towers are tried up
   to 300,000 high.
-- That the operations outside that table succeed when there's room.
+- That the operations outside that table succeed when there's room, including one that failed before
+  the budget was raised, and that `OverBudget` names the current budget.
 - That an expression reads back as the same number, and is refused only if it's too long. Its terms
   are proved to add up to the number, but writing them out is only tested.
 - That `read` gives an expression's value, or the right error and offset. It's run against a plain
