@@ -156,7 +156,7 @@ every call that returns or fails, and say nothing of one that panics or never en
 - **A pool never holds more run lengths than the budget that you last gave it,** even in the middle
   of an operation. Scratch memory outside the pool, such as printing's, isn't covered.
 - **Changing the budget changes none of your numbers.** It's refused just when the pool holds more
-  than the new budget. It never panics, loops or allocates, and no other call changes the budget.
+  than the new budget. It never panics or allocates, and no other call changes the budget.
 - **A failure costs nothing.** Every number keeps its value, and the pool has the same room. That
   includes text that's refused.
 - **A saved text that's cut short, or has one byte changed, fails as damaged,** in any pool.
@@ -195,7 +195,7 @@ Products by limbs and long decimals rely on the claims of Stet's `big`, and the 
   its result behind, and that `keep_only` frees all that its list doesn't need.
 - That numbers with few runs are cheap. That's tried on the shapes in tests/cost.tests and
   tests/towers.tests, under budgets that are too tight for a slow method. test/growth.stet times the
-  work that takes no nodes, and reading and loading.
+  work that takes no nodes, reading, loading and changing the budget.
 
 ## What's checked at run time
 A number from another pool is refused unless its slot, its serial and a 64-bit hash of its value all

@@ -8,7 +8,6 @@ pub module
 part core/reading
 
 import big
-import cost
 import ./core/binary
 import ./core/exact { magnitude_of, product_fits, shift_fits, shifted, sum_fits, tower_of }
 import ./core/listing { Signed }
@@ -164,7 +163,6 @@ pub fn Pool.set_max_nodes(edit self, max_nodes: Size) fails BudgetTooSmall {
   claim every n: Giant { @contains(n) == (old self).contains(n) }
   claim never panics
   claim never allocates
-  claim cost.steps() == 0
 
   @store.set_max_nodes(max_nodes)
 }

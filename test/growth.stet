@@ -15,6 +15,7 @@ fn main() {
   check_products()
   check_reading()
   check_loading()
+  check_changing_budget()
 }
 
 // A busy machine can spoil a timing, so a check only fails if every try is too slow.
@@ -277,4 +278,19 @@ fn check_loading() {
       })
     }
   }
+}
+
+// If a change went through the pool's nodes, these would take far longer than making them did.
+fn check_changing_budget() {
+  expect_within("changing a budget 10,000 times", times: 1, () => {
+    var pool = Pool(max_nodes)
+    filling = timed(() => _ = pool.tower(100_000))
+    changing = timed(() => {
+      for at in 0..10_000 {
+        pool.set_max_nodes(if at % 2 == 0 { 1 << 56 } else { max_nodes })
+      }
+    })
+
+    (filling, changing)
+  })
 }
