@@ -147,37 +147,39 @@ multiplied from the left. Loading the result of those 400 steps takes 0.04 s, or
 that's only a tenth larger than it.
 
 ## What's proved
-The claims are in giant.stet, and compare the arithmetic with exact integers of any size. They cover
-every call that returns or fails, and say nothing of one that panics or never ends.
-- **Answers are exact.** That's every sum, difference, product, shift, power, tower and comparison,
+These rules hold for numbers of any size. They cover every call that returns or fails. Unless a rule
+says otherwise, it's only tested that a call ends without a panic. Nothing is proved about speed.
+- **Arithmetic is exact.** That's every sum, difference, product, shift, power, tower and comparison,
   each conversion from or to an Int or a `big.Integer`, and a number's sign, width and run lengths.
-- **Each value has one form.** Two numbers that a pool has are `==` exactly when they're equal. That
+  That `read` and `load` give the right numbers is only tested.
+- **Each value has one form.** Two of a pool's numbers are `==` exactly when they're equal. That
   includes any that were read or loaded, from any text.
-- **A pool never holds more run lengths than the budget that you last gave it,** even in the middle
-  of an operation. Scratch memory outside the pool, such as printing's, isn't covered.
+- **A pool never holds more nodes than its budget,** even in the middle of an operation. That isn't a
+  limit in bytes: it leaves out the working memory of sums, products, printing, reading and loading.
 - **Changing the budget changes none of your numbers.** It's refused just when the pool holds more
-  than the new budget. It never panics or allocates, and no other call changes the budget.
+  than the new budget. It never panics or takes memory, and no other call changes the budget.
 - **A failure costs nothing.** Every number keeps its value, and the pool has the same room. That
   includes text that's refused.
 - **A saved text that's cut short, or has one byte changed, fails as damaged,** in any pool.
-- **Listing numbers as parts, and making them again from those, keeps their values.** Those claims
-  are in core/listing.stet and core/loading.stet. The steps between, which write the parts as text
-  and parse it, are only tested, and so is the way that `save` and `load` join them up.
-- **A kept number never changes, and a freed one never comes back,** whatever is made afterward. No
-  call on a pool returns if it's given a number that the pool doesn't have, apart from `has`.
-- **A decimal is exactly the number,** and is refused only if it's longer than `max_size`. No text
-  that's returned is longer than that.
-- **These never fail:**
+- **A kept number never changes, and a freed one never comes back,** whatever is made afterward. A
+  pool gives no answer for a freed number, except that `has` says false. Another pool's number isn't
+  always caught: see "What's checked at run time".
+- **A number of up to `decimal_bits` bits prints as its exact decimal,** and is refused only if that's
+  longer than `max_size`. What a larger number prints as is only tested, but it's never longer than
+  `max_size`.
+- **These are never over budget:**
 
   | Operation | With this many nodes free |
   |-|-|
   | A sum, difference or product, if its operands and its answer are plain words | 0 |
-  | Any product of two words | 128 |
-  | A sum or difference of numbers of up to 2^62 bits | Twice their runs, and 2 more |
-  | A shift, if the number and the answer have up to 2^63 bits, except a negative number's to the right | Its runs, and 1 more |
-  | `from_big` | 64 for each limb |
+  | Any product of two plain words | 128 |
+  | A sum or difference of numbers of up to 2^62 bits | Twice the runs of both together, and 2 more |
+  | A left shift, if the number's bits and the count add up to at most 2^63 | Its runs, and 1 more |
+  | A right shift of a positive number of up to 2^63 bits | Its runs, and 1 more |
+  | `from_big` | One for each bit, rounded up to a multiple of 64 |
 
-Products by limbs and long decimals rely on the claims of Stet's `big`, and the checksum on `crc`'s.
+The proofs rely on the claims of two of Stet's libraries: `big` for binary products and long
+decimals, and `crc` for the checksum.
 
 ## What's only tested
 - That calls on a pool's own numbers end, and don't panic. They're run against `big.Integer` where
@@ -190,6 +192,8 @@ Products by limbs and long decimals rely on the claims of Stet's `big`, and the 
 - That `read` gives an expression's value, or the right error and offset. It's run against a plain
   reader in tests/grammar.tests. Each sum, product and power that it asks for is proved exact.
 - That a saved text loads as the same numbers, depends only on their values and is within its size.
+  Splitting numbers into parts and rebuilding them are each proved to keep their values, but writing
+  the parts as text, parsing it and joining those steps up are only tested.
 - That no text panics `read` or `load`. Parentheses are tried a million deep.
 - That a sum's tables and a product's limbs count against the budget, that an operation leaves only
   its result behind, and that `keep_only` frees all that its list doesn't need.
@@ -203,8 +207,9 @@ match one of this pool's. That catches accidents, but not numbers that are chose
 of a pool has the numbers that it was copied with, and is another pool for those that are made later.
 
 ## Where the proofs are
-core/spelling.stet says what runs mean, core/contents.stet what's always true of a store, and
-core/exact.stet defines the other terms that the claims use.
+The claims are in giant.stet, apart from those on a saved number's parts, which are in
+core/listing.stet and core/loading.stet. core/spelling.stet says what runs mean, core/contents.stet
+what's always true of a store, and core/exact.stet defines the other terms that the claims use.
 
 A program that imports the package proves part of it again, which adds about a minute to its first
 `stet prove`.
