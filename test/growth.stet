@@ -4,6 +4,7 @@
 import big
 import giant { Giant, Pool }
 import random
+import ./timing { expect_within, timed }
 
 const max_nodes = 100_000_000
 
@@ -18,29 +19,10 @@ fn main() {
   check_changing_budget()
 }
 
-// A busy machine can spoil a timing, so a check only fails if every try is too slow.
-const tries = 3
-
-// `measure` returns how long some comparable work took, and then how long the work in question did.
-fn expect_within<E>(name: Str, times: Int, measure: fn() -> (Duration, Duration) fails E) fails E {
-  for try_number in 1..=tries {
-    (usual, took) = measure()
-    limit = usual * times
-    if took <= limit { return }
-    if try_number == tries { panic("{name} took {took}, and the limit was {limit}") }
-  }
-}
-
 // A quadratic method takes 1,000 times as long on 32 times the input. What's allowed leaves room
 // for caches and logarithms.
 fn expect_linear<E>(name: Str, size: Size, time: fn(Size) -> Duration fails E) fails E {
   expect_within(name, times: 200, () => (time(size), time(32 * size)))
-}
-
-fn timed<E>(work: fn() fails E) -> Duration fails E {
-  start = Clock.monotonic()
-  work()
-  Clock.monotonic() - start
 }
 
 // Returns a number with `count` runs of ones and as many of zeros, each a bit longer than `least`.
