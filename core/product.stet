@@ -6,6 +6,7 @@
 part product_proofs
 
 import ./binary
+import ./effort { Shape, is_long, limbs_in, limbs_per_run, min_joined_runs }
 import ./natural { Natural, max_word, one, word, zero }
 import ./runs { Runs }
 import ./shift
@@ -28,15 +29,54 @@ pub fn multiply(edit store: Store, a: Natural, b: Natural) -> Natural {
   if a == zero or b == zero { return zero }
   if a.is_word() and b.is_word() { return by_words(edit store, a.bits, b.bits) }
 
-  a_runs = Runs(store, a).remaining()
-  b_runs = Runs(store, b).remaining()
+  (n, multiplier) = if run_count(store, a) < run_count(store, b) { (b, a) } else { (a, b) }
+  if suits_binary(edit store, n, multiplier)
+      and by_limbs(edit store, a, b, store.room() / 2) is some(product) {
+    return product
+  }
 
-  // A limb takes about as long as a pair of runs does, and as much memory as a node. The product
-  // has as many limbs again.
-  max_limbs = Int(min(i128(a_runs) * b_runs * 2, store.room() / 2))
-  if by_limbs(edit store, a, b, max_limbs) is some(product) { return product }
-  if a_runs < b_runs { by_runs(edit store, b, a) } else { by_runs(edit store, a, b) }
+  by_runs(edit store, n, multiplier, effort.limb_limit(run_count(store, a) + run_count(store, b)))
 }
+
+fn run_count(store: Store, n: Natural) -> Int {
+  proved require store.holds(n)
+
+  Runs(store, n).remaining()
+}
+
+// Says whether the whole product has few limbs for the runs that it would otherwise take. Partial
+// products may overlap and add up to very few runs, so where that matters, the lowest are tried.
+fn suits_binary(edit store: Store, n: Natural, multiplier: Natural) -> Bool {
+  proved require store.holds(n) and store.holds(multiplier)
+  claim store.follows(old store, succeeds)
+
+  n_runs = run_count(store, n)
+  multiplier_runs = run_count(store, multiplier)
+  limbs = limbs_in(i128(store.width(n).bits) + store.width(multiplier).bits)
+
+  // A limb takes about as long as a pair of runs that overlaps no other. It counts as a node, and
+  // the product has as many limbs again.
+  if limbs > min(i128(n_runs) * multiplier_runs * 2, store.room() / 2) { return false }
+
+  enough_runs = Int(limbs) / limbs_per_run
+  if n_runs + multiplier_runs >= enough_runs { return true }
+
+  block_count = (2 * enough_runs).ceil_div(n_runs)
+  if block_count > multiplier_runs / runs_per_tried_block { return false }
+
+  start = store.checkpoint()
+  blocks = blocks_of(store, multiplier)
+  spec place = first_place(store.value(multiplier))
+  proof halves_have_places(place, store.values, store.values, blocks, block_count)
+  tried =
+    times_blocks(edit store, n, blocks[..block_count], effort.limb_limit(n_runs), proof_only(place))
+  has_enough = run_count(store, tried) >= enough_runs
+  store.roll_back(start, kept: [])
+  has_enough
+}
+
+// What's tried is thrown away, so it's at most an eighth of the product.
+const runs_per_tried_block = 16
 
 // The product of two words is a word, or there's room for a run at each of its bits.
 pub spec fn is_sure_to_fit(a: Int, b: Int, room: Int) -> Bool { a * b <= max_word or room >= 128 }
@@ -72,7 +112,8 @@ fn by_limbs(edit store: Store, a: Natural, b: Natural, max_limbs: Size) -> Natur
 // A run of ones, and the run of zeros below it, which only the lowest block can lack.
 data Block { zeros: Natural, ones: Natural }
 
-fn by_runs(edit store: Store, n: Natural, multiplier: Natural) -> Natural {
+// Pieces that have up to `max_limbs` together may still be multiplied in binary.
+fn by_runs(edit store: Store, n: Natural, multiplier: Natural, max_limbs: Int) -> Natural {
   spec value = (old store).value(multiplier)
 
   proved require store.holds(n) and value >= 0
@@ -81,7 +122,21 @@ fn by_runs(edit store: Store, n: Natural, multiplier: Natural) -> Natural {
     store.holds(result) and store.value(result) == (old store).value(n) * value
   }
 
-  spec place = Place { multiplier: value, first: -(lengths_of(value).size % 2) }
+  spec place = first_place(value)
+  blocks = blocks_of(store, multiplier)
+  proof spelling.no_runs_or_all(value)
+  prove place.below() == Bits {} and place.after(blocks.size).below().value == value
+  times_blocks(edit store, n, blocks, max_limbs, proof_only(place))
+}
+
+fn blocks_of(store: Store, multiplier: Natural) -> List<Block> {
+  spec value = store.value(multiplier)
+  spec place = first_place(value)
+
+  proved require value >= 0
+  claim place.has(store.values, result)
+  claim place.after(result.size).first == lengths_of(value).size
+
   var runs = Runs(store, multiplier), blocks = List<Block>()
   while runs.remaining() > 0 {
     invariant runs.passed() == max(place.after(blocks.size).first, 0)
@@ -90,9 +145,7 @@ fn by_runs(edit store: Store, n: Natural, multiplier: Natural) -> Natural {
     blocks.push(Block { zeros, ones: runs.next(store) })
   }
 
-  proof spelling.no_runs_or_all(value)
-  prove place.below() == Bits {} and place.after(blocks.size).below().value == value
-  times_blocks(edit store, n, blocks, proof_only(place))
+  blocks
 }
 
 // Splitting in halves puts each partial product through a logarithmic number of sums, where a
@@ -102,6 +155,7 @@ fn times_blocks(
   edit store: Store,
   n: Natural,
   blocks: [Block],
+  max_limbs: Int,
   place: ProofOnly<Place>,
 ) -> Natural {
   spec value = (old store).value(n)
@@ -114,58 +168,37 @@ fn times_blocks(
   }
 
   store.scoped((edit inner) => {
-    if blocks is [block] {
-      times_block(edit inner, n, block, place)
-    } else if is_worth_joining(inner, n, blocks) {
-      times_joined(edit inner, n, blocks, place)
-    } else {
-      times_halves(edit inner, n, blocks, place)
+    if blocks is [block] { return times_block(edit inner, n, block, place) }
+
+    step = next_step(inner, n, blocks, max_limbs)
+    if step != :cut {
+      joined = times_halves(edit inner, one, blocks, max_limbs, place)
+      if step == :swap { return by_runs(edit inner, joined, n, max_limbs) }
+      if by_limbs(edit inner, n, joined, inner.room() / 2) is some(product) { return product }
     }
+
+    times_halves(edit inner, n, blocks, max_limbs, place)
   })
 }
 
-// With at least `min_joined_runs` in each, a product of short runs has fewer limbs than pairs of
-// runs.
-const max_short_run = 2048
-const min_joined_runs = 64
-
-fn is_long(length: Natural) -> Bool { length.bits > max_short_run }
-
-// Says whether the blocks are many short runs, and nearly all of `n` is too.
-fn is_worth_joining(store: Store, n: Natural, blocks: [Block]) -> Bool {
-  if n.is_word() or 2 * blocks.size < min_joined_runs { return false }
-  if blocks.any(block => is_long(block.zeros) or is_long(block.ones)) { return false }
-
-  lengths = store.runs_of(n)
-  lengths.size / min_joined_runs > lengths.count(is_long)
+fn next_step(store: Store, n: Natural, blocks: [Block], max_limbs: Int) -> effort.Step {
+  if n.is_word() or min(store.runs_of(n).size, 2 * blocks.size) < min_joined_runs { return :cut }
+  effort.next_step(Shape(store, n), shape_of(blocks), min(max_limbs, store.room() / 2))
 }
 
-// Multiplies by the blocks as one number, in binary. If `n` has long runs, it's split around them
-// first, by making it the multiplier. The joined blocks have none, so they only change places once.
-fn times_joined(
-  edit store: Store,
-  n: Natural,
-  blocks: [Block],
-  place: ProofOnly<Place>,
-) -> Natural {
-  spec value = (old store).value(n)
-
-  proved require value >= 0 and place.has(store.values, blocks)
-  claim store.follows(old store, succeeds)
-  claim if succeeds {
-    store.holds(result) and place.gives(blocks.size, value, store.value(result))
+fn shape_of(blocks: [Block]) -> Shape {
+  Shape {
+    runs: 2 * blocks.size,
+    long_runs: blocks.sum(block => Int(is_long(block.zeros)) + Int(is_long(block.ones))),
+    limbs: limbs_in(blocks.sum(block => i128(block.zeros.bits) + block.ones.bits)),
   }
-
-  joined = times_halves(edit store, one, blocks, place)
-  if store.runs_of(n).any(is_long) { return by_runs(edit store, joined, n) }
-  if by_limbs(edit store, n, joined, store.room() / 2) is some(product) { return product }
-  times_halves(edit store, n, blocks, place)
 }
 
 fn times_halves(
   edit store: Store,
   n: Natural,
   blocks: [Block],
+  max_limbs: Int,
   place: ProofOnly<Place>,
 ) -> Natural {
   spec value = (old store).value(n)
@@ -176,16 +209,32 @@ fn times_halves(
     store.holds(result) and place.gives(blocks.size, value, store.value(result))
   }
 
-  half = blocks.size / 2
+  half = place_to_cut(blocks)
   proof halves_have_places(place, store.values, store.values, blocks, half)
-  low = times_blocks(edit store, n, blocks[..half], place)
+  low = times_blocks(edit store, n, blocks[..half], max_limbs, place)
   proof halves_have_places(place, old store.values, store.values, blocks, half)
-  high = times_blocks(edit store, n, blocks[half..], place_after(place, half))
+  high = times_blocks(edit store, n, blocks[half..], max_limbs, place_after(place, half))
   proof halves_have_places(place, old store.values, store.values, blocks, half)
   low_width = total_width(edit store, blocks[..half], place)
   raised = shift.left(edit store, high, low_width)
   proof halves_add_up(place, half, blocks.size, value, store.value(low), store.value(high))
   sum.add(edit store, low, raised)
+}
+
+// Returns the middle, or else the nearest long run if there are few. Closing in on one by halves
+// would leave the short runs beside it in many small pieces.
+fn place_to_cut(blocks: [Block]) -> Size {
+  claim result <= blocks.size
+
+  middle = blocks.size / 2
+  if not shape_of(blocks).is_clustered() { return middle }
+  for distance in 0..=middle {
+    for at in [middle - distance, blocks.size - 1 - (middle - distance)] {
+      if is_long(blocks[at].zeros) or is_long(blocks[at].ones) { return max(at, 1) }
+    }
+  }
+
+  middle
 }
 
 fn times_block(edit store: Store, n: Natural, block: Block, place: ProofOnly<Place>) -> Natural {

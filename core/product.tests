@@ -6,6 +6,6 @@ test "multiplying by runs agrees with binary" (x: List<u64>, y: List<u64>) {
   if b == zero { return }
 
   expected = (try binary.to_nat(store, a, 512)).mul(try binary.to_nat(store, b, 512))
-  product = by_runs(edit store, a, b)
+  product = by_runs(edit store, a, b, max_limbs: each(0, 6, 16))
   expect binary.to_nat(store, product, 1024) == expected
 }

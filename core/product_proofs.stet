@@ -5,6 +5,10 @@ part of product
 // Which of the multiplier's runs some blocks are. `first` is -1 for zeros that it lacks.
 spec data Place { multiplier: Int, first: Int }
 
+spec fn first_place(multiplier: Int) -> Place {
+  Place { multiplier, first: -(lengths_of(multiplier).size % 2) }
+}
+
 spec fn Place.after(self, block_count: Int) -> Place {
   Place { ..self, first: @first + 2 * block_count }
 }

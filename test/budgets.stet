@@ -63,7 +63,7 @@ fn check_drawn_products() {
       b = draw_factor(edit rng, spacing, gap)
       expect_within("a roomy product of {spacing} terms {gap} bits apart", times: 3, () => {
         (roomy, nodes) = multiply(a, b, max_nodes: 1 << 56)
-        (multiply(a, b, max_nodes: 5 * nodes).0, roomy)
+        (multiply(a, b, max_nodes: 6 * nodes).0, roomy)
       })
     }
   }
