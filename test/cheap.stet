@@ -1,0 +1,28 @@
+// Checks that large numbers with few runs get their answers promptly, in pools of a fair size.
+
+import giant { Giant, Pool }
+import ./by_hand
+import ./timing { promptly }
+
+fn main() { check_powers() }
+
+fn check_powers() {
+  var pool = Pool(max_nodes: 10_000_000)
+  n = read_with_runs(edit pool, "(2^60000+1)^1500", 807_649)
+  base = pool.read("2^60000+1")
+  if promptly("a power", () => pool.pow(base, giant.of(1500))) != n { panic("pow differs") }
+  if by_hand.power(edit pool, base, 1500) != n { panic("squaring by hand differs") }
+
+  for max_nodes in [10_000_000, 1_000_000_000] {
+    for gap in [20_000, 50_000, 100_000] {
+      var fresh = Pool(max_nodes)
+      _ = read_with_runs(edit fresh, "(2^{gap}+1)^1000", 358_325)
+    }
+  }
+}
+
+fn read_with_runs(edit pool: Pool, text: Str, run_count: Size) -> Giant {
+  n = promptly(text, () => pool.read(text))
+  if pool.run_lengths(n).size != run_count { panic("{text} has the wrong runs") }
+  n
+}
