@@ -4,6 +4,7 @@
 import big
 import giant { Giant, Pool }
 import random
+import ./by_hand
 import ./timing { expect_within, timed }
 
 const max_nodes = 100_000_000
@@ -14,6 +15,7 @@ fn main() {
   check_ragged_towers()
   check_shifts()
   check_products()
+  check_powers()
   check_reading()
   check_loading()
   check_changing_budget()
@@ -172,6 +174,41 @@ fn check_products() {
   for first in Layout.all {
     for second in Layout.all {
       expect_linear("{first} times {second}", 300, exponent => multiply(first, second, exponent))
+    }
+  }
+}
+
+fn time_power(base: Str, exponent: Size) -> Duration {
+  var pool = Pool(max_nodes)
+  n = pool.read(base)
+  timed(() => _ = pool.pow(n, giant.of(exponent)))
+}
+
+fn time_by_hand(base: Str, exponent: Size) -> Duration {
+  var pool = Pool(max_nodes)
+  n = pool.read(base)
+  timed(() => _ = by_hand.power(edit pool, n, exponent))
+}
+
+// A power takes about as long as squaring and multiplying by hand, or less. Each base is a sum of
+// terms that are evenly spaced or scattered, and its exponent is just large enough to time.
+fn check_powers() {
+  var rng = random.new(1)
+  for gap_bits in 2..=24 by 2 {
+    for terms in [2, 3, 12] {
+      for scatter in [1, 1 << gap_bits] {
+        base = List
+          .filled_by(terms, at => {
+            "({2 * rng.below(4) - 3})*2^{(at << gap_bits) + rng.below(scatter)}"
+          })
+          .join("+")
+
+        var exponent = 2
+        while time_by_hand(base, exponent) < 10ms { exponent += exponent / 2 }
+        expect_within("({base})^{exponent}", times: 3, () => {
+          (time_by_hand(base, exponent), time_power(base, exponent))
+        })
+      }
     }
   }
 }
