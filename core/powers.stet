@@ -1,5 +1,6 @@
 // Raises a number to a power. Its factors of two only move the answer, so they're taken out first.
 
+import ./effort { Shape }
 import ./natural { Natural, max_word, one, zero }
 import ./product
 import ./runs { Runs }
@@ -55,27 +56,55 @@ fn by_products(edit store: Store, base: Natural, exponent: Int) -> Natural {
     invariant store.holds(power) and store.value(power) == value.power(reached)
 
     target = exponent >> bits_left
-    while reached < target {
-      invariant store.follows(old store, true) and 1 <= reached <= target
-      invariant store.holds(power) and store.value(power) == value.power(reached)
-
-      proof power_of_sum(value, reached, reached)
-      squares = reached <= target - reached and is_worth_squaring(store, power)
-      power = product.multiply(edit store, power, if squares { power } else { base })
-      reached += if squares { reached } else { 1 }
+    power = square(edit store, base, power, reached)
+    if target > 2 * reached {
       store.roll_back(start, kept: [power])
+      power = product.multiply(edit store, power, base)
     }
+
+    reached = target
+    store.roll_back(start, kept: [power])
   }
 
   power
 }
 
-// A number with no more limbs than runs is squared in binary. Any other has each of its long runs
-// multiplied by all of its runs, and multiplying by the base over and over is quicker.
-fn is_worth_squaring(store: Store, n: Natural) -> Bool {
-  proved require store.holds(n)
+// The powers grow, so the products by the base that are left average this many times the next one.
+const growth = 3.0
 
-  store.width(n).bits / 64 <= Runs(store, n).remaining()
+// Returns the square of `root`, which is base^count. Squaring can multiply each long run by all the
+// runs, so this multiplies by the base instead, for as long as finishing that way looks quicker.
+fn square(edit store: Store, base: Natural, root: Natural, count: Int) -> Natural {
+  spec value = (old store).value(base)
+
+  proved require value >= 0 and count >= 0
+  proved require store.holds(root) and store.value(root) == value.power(count)
+  claim store.follows(old store, succeeds)
+  claim if succeeds {
+    store.holds(result) and store.value(result) == value.power(2 * count)
+  }
+
+  proof power_of_sum(value, count, count)
+  start = store.checkpoint()
+  root_shape = Shape(store, root)
+  var power = root
+  for done in 0..count {
+    invariant store.follows(old store, true)
+    invariant store.holds(power) and store.value(power) == value.power(count + done)
+
+    shape = Shape(store, power)
+    max_limbs = min(effort.limb_limit(root_shape.runs + shape.runs), store.room() / 2)
+    by_base = growth * F64(count - done) * effort.of_product(shape, Shape(store, base), max_limbs)
+    if effort.of_product(root_shape, root_shape, max_limbs) <= by_base {
+      store.roll_back(start, kept: [])
+      return product.multiply(edit store, root, root)
+    }
+
+    power = product.multiply(edit store, power, base)
+    store.roll_back(start, kept: [power])
+  }
+
+  power
 }
 
 proof fn powers_of_one(count: Int) {
