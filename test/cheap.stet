@@ -4,7 +4,10 @@ import giant { Giant, Pool }
 import ./by_hand
 import ./timing { promptly }
 
-fn main() { check_powers() }
+fn main() {
+  check_powers()
+  check_cancelling_sum()
+}
 
 fn check_powers() {
   var pool = Pool(max_nodes: 10_000_000)
@@ -25,4 +28,23 @@ fn read_with_runs(edit pool: Pool, text: Str, run_count: Size) -> Giant {
   n = promptly(text, () => pool.read(text))
   if pool.run_lengths(n).size != run_count { panic("{text} has the wrong runs") }
   n
+}
+
+fn term(sign: Str, i: Int) -> Text { "{sign}2^({i}*2^2^100)" }
+
+fn check_cancelling_sum() {
+  var text = "2^(2666*2^2^100+3^160000)", reordered = copy text
+  for i in 1..=8000 {
+    text.add(term("+", i))
+    reordered.add(term("+", i))
+    if 2667 <= i <= 4666 { reordered.add(term("-", i)) }
+  }
+
+  for i in 2667..=4666 { text.add(term("-", i)) }
+  if text.size != 168_918 { panic("the sum has {text.size} bytes") }
+
+  var pool = Pool(max_nodes: 10_000_000)
+  n = promptly("a sum that partly cancels", () => pool.read(text))
+  if pool.node_count() != 266_535 { panic("the sum left {pool.node_count()} nodes") }
+  if promptly("the sum reordered", () => pool.read(reordered)) != n { panic("the order matters") }
 }
