@@ -53,13 +53,17 @@ test "such a number loads in twice its own nodes" {
 
 type Order = rising | falling | shuffled
 
+fn arrange<T>(edit items: List<T>, order: Order, edit rng: random.Rng) {
+  match order {
+    :rising => {}
+    :falling => items.reverse()
+    :shuffled => rng.shuffle(edit items)
+  }
+}
+
 test "towers are added up and taken away in any order, with nodes in proportion to their count" {
   var heights = List.filled_by(steps, at => at + 1), rng = random.new(1)
-  match each(Order.all) {
-    :rising => {}
-    :falling => heights.reverse()
-    :shuffled => rng.shuffle(edit heights)
-  }
+  arrange(edit heights, each(Order.all), edit rng)
 
   var pool = Pool(max_nodes: 80 * steps), total = giant.of(0)
   for height in heights {
@@ -92,4 +96,40 @@ test "a new level of a tower takes no scratch nodes for the levels below it" {
 
   var pool = Pool(max_nodes: roomy.node_count() + steps)
   expect build_tower(edit pool, factor, lift, offset) succeeds
+}
+
+// How the exponents of a sum's terms go up.
+const ladders = ["n*2^2^100", "n*n*2^2^100", "2^(2^100 + n)", "2^2^(100 + n)"]
+
+// Some terms are far heavier than the rest, and a stretch of terms is given twice: with the other
+// sign, so that they cancel, or filled in between, so that a carry crosses them all.
+test "a flat sum takes nodes in proportion to its terms', whichever of them cancel" (seed: u32) {
+  var rng = random.new(seed)
+  ladder = ladders[rng.below(ladders.size)]
+  exponents = List.filled_by(1001, at => ladder.replace("n", "{at + 1}"))
+  from = rng.below(500)
+  to = from + 300 + rng.below(200)
+
+  var terms = exponents.map(exponent => "2^({exponent})")
+  for at in [from - 1, to, rng.below(1000)] {
+    if at >= 0 and rng.chance(0.7) { terms.insert(0, "2^({exponents[at]} + 3^8000)") }
+  }
+
+  var roomy = Pool(max_nodes: 1_000_000)
+  _ = roomy.read(terms.join("+"))
+
+  cancels = rng.chance(0.5)
+  for at in from..to {
+    terms.push(
+      if cancels {
+        "(-2^({exponents[at]}))"
+      } else {
+        "(2^({exponents[at + 1]}) - 2*2^({exponents[at]}))"
+      }
+    )
+  }
+
+  arrange(edit terms, Order.all[rng.below(Order.all.size)], edit rng)
+  var pool = Pool(max_nodes: 25 * roomy.node_count())
+  expect pool.read(terms.join("+")) succeeds
 }
