@@ -7,6 +7,8 @@ import ./timing { promptly }
 fn main() {
   check_powers()
   check_cancelling_sum()
+  check_top_bit(steps: 4000, max_nodes: 1_000_000)
+  check_top_bit(steps: 16_000, max_nodes: 10_000_000)
 }
 
 fn check_powers() {
@@ -47,4 +49,27 @@ fn check_cancelling_sum() {
   n = promptly("a sum that partly cancels", () => pool.read(text))
   if pool.node_count() != 266_535 { panic("the sum left {pool.node_count()} nodes") }
   if promptly("the sum reordered", () => pool.read(reordered)) != n { panic("the order matters") }
+}
+
+// Takes n -> n*2^(4^i) + 1 for each i from `steps` down to 1, and frees all else but `kept`.
+fn widening(edit pool: Pool, start: Int, steps: Size, kept: [Giant]) -> Giant {
+  var n = giant.of(start)
+  for i in reverse 1..steps + 1 {
+    n = pool.add(pool.shl(n, pool.power_of_two(giant.of(2 * i))), giant.of(1))
+    pool.keep_only(kept + [n])
+  }
+
+  n
+}
+
+fn check_top_bit(steps: Size, max_nodes: Size) {
+  var pool = Pool(max_nodes)
+  n = widening(edit pool, 1, steps, kept: [])
+  top = pool.sub(pool.bit_length(n), giant.of(1))
+  bit = promptly("getting the top bit", () => pool.shr(n, top))
+  cleared = promptly("clearing the top bit", () => pool.sub(n, pool.power_of_two(top)))
+  doubled = promptly("doubling the top bit", () => pool.add(n, pool.power_of_two(top)))
+  if bit != giant.of(1) { panic("the top bit isn't 1") }
+  if cleared != widening(edit pool, 0, steps, kept: [cleared, doubled]) { panic("wrongly cleared") }
+  if doubled != widening(edit pool, 2, steps, kept: [doubled]) { panic("wrongly doubled") }
 }
