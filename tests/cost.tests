@@ -1,7 +1,7 @@
 // Numbers with few runs are cheap. A sum's scratch numbers and tables are all charged to the
 // budget, so a tight budget limits its work, in the same way on every machine.
 
-import giant { Giant, Pool }
+import giant { Giant, OverBudget, Pool }
 import random
 
 const steps = 100
@@ -132,4 +132,51 @@ test "a flat sum takes nodes in proportion to its terms', whichever of them canc
   arrange(edit terms, Order.all[rng.below(Order.all.size)], edit rng)
   var pool = Pool(max_nodes: 25 * roomy.node_count())
   expect pool.read(terms.join("+")) succeeds
+}
+
+// Returns a number with a one at the top of each gap, from the lowest.
+fn with_gaps(edit pool: Pool, gaps: [Giant]) -> Giant {
+  if gaps is [gap] { return pool.power_of_two(pool.sub(gap, giant.of(1))) }
+
+  low = with_gaps(edit pool, gaps[..gaps.size / 2])
+  high = with_gaps(edit pool, gaps[gaps.size / 2..])
+  pool.add(pool.shl(high, pool.bit_length(low)), low)
+}
+
+// Expects that an operation gives `answer`, in so many times the nodes of that and its operands.
+fn expect_cheap(
+  take pool: Pool,
+  operands: [Giant],
+  answer: Giant,
+  times: Int,
+  operation: fn(edit Pool) -> Giant fails OverBudget,
+) {
+  pool.keep_only(operands + [answer])
+  pool.set_max_nodes(times * pool.node_count())
+  expected = pool.save([answer])
+  pool.keep_only(operands)
+  made = operation(edit pool)
+  expect pool.save([made]) == expected
+}
+
+// The totals of such gaps have many more runs than each gap does.
+const gap_kinds = ["4^n", "2^2^(100 + n)", "2^2^100 + 4^n", "2^2^2^(100 + n)", "3^2000"]
+
+test "getting at any bit of a wide number takes nodes in proportion to its own" (seed: u32) {
+  var rng = random.new(seed), pool = Pool(max_nodes: 10_000_000)
+  kind = gap_kinds[rng.below(gap_kinds.size)]
+  var gaps = List.filled_by(600, at => pool.read(kind.replace("n", "{at + 1}")))
+  arrange(edit gaps, Order.all[rng.below(Order.all.size)], edit rng)
+
+  // The bit is at the top of the lowest `count` gaps.
+  count = if rng.chance(0.3) { gaps.size } else { 1 + rng.below(gaps.size) }
+  n = with_gaps(edit pool, gaps)
+  at = pool.sub(pool.bit_length(with_gaps(edit pool, gaps[..count])), giant.of(1))
+  bit = pool.power_of_two(at)
+  high = with_gaps(edit pool, [giant.of(1)] + gaps[count..])
+  expect_cheap(pool, [n, at], high, times: 15, (edit tight) => tight.shr(n, at))
+  for signed in [bit, bit.neg()] {
+    total = pool.add(n, signed)
+    expect_cheap(pool, [n, signed], total, times: 15, (edit tight) => tight.add(n, signed))
+  }
 }
