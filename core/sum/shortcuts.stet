@@ -2,7 +2,7 @@
 
 part of sum
 
-// Cutting or joining a giant stretch makes a giant number. When that has been done this many times
+// Cutting a giant stretch makes a giant number. When that has been done this many times
 // to one run, it's worth looking for a way to cross many runs with one subtraction.
 const patience = 2
 
@@ -25,7 +25,7 @@ fn Adder.look_ahead(
     @cross_covered(edit store, edit out, edit a, edit b, is_a_long: true)
   } else if a.left == no_span and b.left != no_span {
     @cross_covered(edit store, edit out, edit b, edit a, is_a_long: false)
-  } else if a.left == no_span and out.giant_joins == patience {
+  } else if a.left == no_span {
     if a.runs.remaining() >= b.runs.remaining() {
       @cross_twins(edit store, edit out, edit a, edit b)
     } else {
@@ -185,11 +185,10 @@ fn Adder.cross_twins(
   // The endless zeros above a number match any run of the other's.
   shared = long.runs.shared_count(store, other.runs)
   count = min(shared + Int(shared == other.runs.remaining()), long.runs.remaining())
-  passed = long.passed(store)
-  if count <= min(passed, long.runs.remaining() - count) { return }
+  if count < 2 { return }
 
-  start = @position(edit store, long.number, passed)
-  end = @position(edit store, long.number, passed + count)
+  passed = long.passed(store)
+  (start, end) = @bounds(edit store, long.number, passed, passed + count)
   stretch = @combine(edit store, :subtract, end, start)
   proof twin_runs(long.runs, other.runs, shared)
   proof if count > shared { one_more_run(long.runs.number.value, passed + shared) }
@@ -225,37 +224,4 @@ proof fn twin_runs(a: Runs, b: Runs, count: Int) {
     one_more_run(a.number.value, a.passed() + count - 1)
     one_more_run(b.number.value, b.passed() + count - 1)
   }
-}
-
-// Returns the total length of a stored number's lowest `count` runs, working from the nearer end.
-fn Adder.position(edit self, edit store: Store, n: Natural, count: Size) -> Span {
-  spec value = (old store).value(n)
-
-  proved require @is_right(store.values) and value >= 0 and count <= lengths_of(value).size
-  claim @is_right(store.values) and store.follows(old store, succeeds)
-  claim if succeeds { result.measures(store, low_runs(value, count).width) }
-
-  run_count = store.runs_of(n).size
-  var total = no_span
-  proof no_runs_or_all(value)
-  if count <= run_count / 2 {
-    for at in 0..count {
-      invariant @is_right(store.values) and store.follows(old store, true)
-      invariant total.measures(store, low_runs(value, at).width)
-
-      proof one_more_run(value, at)
-      total = @combine(edit store, :add, total, Span { base: store.runs_of(n)[at] })
-    }
-  } else {
-    total = Span { base: store.width(n) }
-    for at in reverse count..run_count {
-      invariant @is_right(store.values) and store.follows(old store, true)
-      invariant total.measures(store, low_runs(value, at).width)
-
-      proof one_more_run(value, at)
-      total = @combine(edit store, :subtract, total, Span { base: store.runs_of(n)[at] })
-    }
-  }
-
-  total
 }

@@ -26,6 +26,20 @@ spec fn Span.measures(self, store: Store, length: Int) -> Bool {
 
 fn Span.is_short(self) -> Bool { @base.bits <= max_offset }
 
+fn is_giant(length: Natural) -> Bool { length.bits > max_offset }
+
+fn node_count(store: Store, n: Natural) -> Size {
+  if n.is_word() { 0 } else { store.runs_of(n).size }
+}
+
+// Returns about how many nodes a sum with this span has to copy, for its runs and for its width.
+fn Span.weight(self, store: Store) -> Int {
+  node_count(store, @base) + node_count(store, store.width(@base))
+}
+
+// Says whether it would be a waste to copy `heavy` nodes for the sake of `light` ones.
+fn outweighs(heavy: Int, light: Int) -> Bool { heavy > 2 * light + 8 }
+
 inline fn Adder.is_shorter(edit self, edit store: Store, a: Span, b: Span) -> Bool {
   proved require @is_right(store.values) and a.is_in(store) and b.is_in(store)
   claim @is_right(store.values) and store.follows(old store, succeeds)

@@ -56,7 +56,6 @@ type Output {
   digit: Bool = false,
   length: Span = no_span,
   carry: Bool = false,
-  giant_joins: Size = 0,  // How many giant stretches have been joined to the highest run.
 }
 
 spec fn Output.is_in(self, store: Store) -> Bool {
@@ -222,11 +221,9 @@ inline fn Adder.write(edit self, edit store: Store, edit out: Output, digit: Boo
 
   if digit == out.digit {
     out.length = @combine(edit store, :add, out.length, length)
-    out.giant_joins += Int(not length.is_short())
   } else {
     if out.length != no_span { store.push(@settle(edit store, out.length)) }
     out.digit = digit
     out.length = length
-    out.giant_joins = 0
   }
 }
