@@ -8,7 +8,7 @@ import ./order { compare }
 import ./runs { Runs }
 import ./spelling { Bits, high_runs, lengths_of, low_runs, spelled, width_of }
 import ./store { Store }
-import ./sum { Adder }
+import ./sum
 
 // The result's width is a word, and there's room for another copy of the runs.
 pub spec fn is_sure_to_fit(n: Int, added_bits: Int, room: Int) -> Bool {
@@ -65,7 +65,7 @@ pub fn right(edit store: Store, n: Natural, count: Natural) -> Natural {
 
   from = store.drafts.size
   var runs = Runs(store, n)
-  store.push(skip_bits(edit store, edit runs, count))
+  store.push(skip_bits(edit store, n, edit runs, count))
   prove store.drafted.lengths[from..] == [runs.done().width - bits]
   proof cut_in_run(value, runs.passed() - 1, bits)
   prove with_rest(store, from, runs)
@@ -117,7 +117,8 @@ pub fn drops_ones(store: Store, n: Natural, count: Natural) -> Bool {
 }
 
 // Reads through the run that holds bit number `count`, and returns its length from that bit up.
-fn skip_bits(edit store: Store, edit runs: Runs, count: Natural) -> Natural {
+fn skip_bits(edit store: Store, n: Natural, edit runs: Runs, count: Natural) -> Natural {
+  proved require runs.number.value == store.value(n) and runs.passed() == 0
   proved require runs.is_in(store) and runs.done().width == 0 and store.holds(count)
   claim store.follows(old store, succeeds) and runs.is_in(store) and runs.number == old runs.number
   claim if succeeds {
@@ -132,7 +133,13 @@ fn skip_bits(edit store: Store, edit runs: Runs, count: Natural) -> Natural {
     succeeds and store.room() == (old store).room()
   }
 
-  var to_skip = if count.is_word() { count } else { skip_groups(edit store, edit runs, count) }
+  var to_skip = count
+  if not count.is_word() {
+    (whole_runs, rest) = sum.runs_within(edit store, n, count)
+    runs.skip(store, whole_runs)
+    to_skip = rest
+  }
+
   var length = runs.next(store)
   while compare(store, length, to_skip) <= 0 {
     invariant store.follows(old store, true) and runs.is_in(store) and runs.passed() > 0
@@ -147,53 +154,6 @@ fn skip_bits(edit store: Store, edit runs: Runs, count: Natural) -> Natural {
   }
 
   sum.subtract(edit store, length, to_skip)
-}
-
-// Reads the groups of runs that fit in `count` bits, and returns how many bits are left over. Their
-// totals are positions in the number, which are far simpler than a giant count less each in turn.
-fn skip_groups(edit store: Store, edit runs: Runs, count: Natural) -> Natural {
-  proved require runs.is_in(store) and runs.done().width == 0 and store.holds(count)
-  claim store.follows(old store, succeeds) and runs.is_in(store) and runs.number == old runs.number
-  claim if succeeds {
-    store.holds(result) and store.value(result) == store.value(count) - runs.done().width
-  }
-
-  // Each total has much in common with the last, so one Adder makes them all.
-  var ahead = runs, skipped = zero, adder = Adder()
-  while skipped != count {
-    invariant store.follows(old store, true) and identical(ahead, runs)
-    invariant runs.is_in(store) and runs.number == old runs.number
-    invariant store.value(skipped) == runs.done().width and adder.is_right(store.values)
-
-    group = next_group(store, edit ahead)
-    if adder.is_less(edit store, count, group) { break }
-    total = adder.add(edit store, skipped, group)
-    if adder.is_less(edit store, count, total) { break }
-    runs = ahead
-    skipped = total
-  }
-
-  sum.subtract(edit store, count, skipped)
-}
-
-// Reads one giant run, or as many short ones as add up to a word, and returns their length. Adding
-// each short run to a giant total would make a giant number for each.
-fn next_group(store: Store, edit runs: Runs) -> Natural {
-  proved require runs.is_in(store)
-  claim runs.is_in(store) and runs.number == old runs.number
-  claim store.holds(result) and store.value(result) == runs.done().width - (old runs).done().width
-
-  var total = runs.next(store), ahead = runs
-  while total.is_word() and ahead.remaining() > 0 {
-    invariant identical(ahead, runs) and runs.is_in(store) and runs.number == old runs.number
-
-    length = ahead.next(store)
-    if length.bits > max_word - total.bits { break }
-    total = word(total.bits + length.bits)
-    runs = ahead
-  }
-
-  total
 }
 
 fn push_rest(edit store: Store, edit runs: Runs, from: ProofOnly<Size>) {

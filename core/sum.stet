@@ -3,7 +3,7 @@
 // The operands are cut into stretches in which neither one's digit changes, and each stretch gives
 // at most two runs. Cutting and joining runs takes the same arithmetic, on their lengths.
 
-part sum/spans, sum/stretches, sum/shortcuts, sum/positions
+part sum/spans, sum/stretches, sum/shortcuts, sum/positions, sum/cutting
 
 import ./column { Operation, column, passes_carry }
 import ./flat_sum { is_flat }

@@ -132,6 +132,7 @@ fn Adder.position(edit self, edit store: Store, n: Natural, edge: Size) -> Span 
 
     giant = run_at(store, n, edge + found)
     if outweighs(position.weight(store), giant.weight(store)) { break }
+    if @is_slight(edit store, giant.base, position.base) { break }
     length = @distance(edit store, n, above, edge + found)
     position = @combine(edit store, :subtract, position, length)
     above = edge + found

@@ -2,11 +2,7 @@
 
 part of sum
 
-// Cutting a giant stretch makes a giant number. When that has been done this many times
-// to one run, it's worth looking for a way to cross many runs with one subtraction.
-const patience = 2
-
-// After a giant stretch, crosses more of them at once if that's cheaper than one at a time.
+// After a stretch, crosses at once any that would each cut or lengthen the same giant run.
 fn Adder.look_ahead(
   edit self,
   edit store: Store,
@@ -25,7 +21,9 @@ fn Adder.look_ahead(
     @cross_covered(edit store, edit out, edit a, edit b, is_a_long: true)
   } else if a.left == no_span and b.left != no_span {
     @cross_covered(edit store, edit out, edit b, edit a, is_a_long: false)
-  } else if a.left == no_span {
+  }
+
+  if a.left == no_span and b.left == no_span {
     if a.runs.remaining() >= b.runs.remaining() {
       @cross_twins(edit store, edit out, edit a, edit b)
     } else {
@@ -53,20 +51,12 @@ fn Adder.cross_covered(
   claim @is_right(store.values) and store.builds_on(old store)
   claim if succeeds { out.agrees(store, long, other, is_a_long) }
 
-  long.giant_cuts += 1
-  if other.runs.remaining() < min_covered_runs { return }
+  if long.left.is_short() or other.runs.remaining() < min_covered_runs { return }
 
-  // Finding a position takes a step for each run from the nearer end, so wait until that pays.
   passed = other.passed(store)
-  steps = min(passed, other.runs.remaining())
-  if long.giant_cuts < patience + steps / steps_per_cut { return }
-  long.giant_cuts = 0
-
-  start = @position(edit store, other.number, passed)
-  end = @combine(edit store, :add, start, long.left)
-  (count, reached) = @runs_below(edit store, other, start, end)
-  @cross_runs(edit store, edit out, edit other.runs, count, long.digit, is_a_long)
-  long.left = @combine(edit store, :subtract, end, reached)
+  reached = @cut_runs(edit store, other.number, passed, edit long.left)
+  if reached == passed { return }
+  @cross_runs(edit store, edit out, edit other.runs, reached - passed, long.digit, is_a_long)
   out.wider = other.number
 }
 
@@ -115,49 +105,6 @@ spec fn Output.surplus(self, store: Store, runs: Runs, long_digit: Bool, is_a_lo
 
 // Fewer runs than this are quicker to cut off one at a time.
 const min_covered_runs = 12
-
-// A cut makes a new giant number, where a step toward a position is often short or already known.
-const steps_per_cut = 16
-
-// Returns a count of the operand's next runs that end by position `limit`, and where they end. They
-// begin at `start`. It may leave out some short ones, since each comparison makes a giant number.
-fn Adder.runs_below(
-  edit self,
-  edit store: Store,
-  operand: Operand,
-  start: Span,
-  limit: Span,
-) -> (Size, Span) {
-  spec value = operand.runs.number.value
-  spec passed = operand.runs.passed()
-
-  proved require @is_right(store.values) and operand.is_in(store) and limit.is_in(store)
-  proved require start.measures(store, operand.runs.done().width)
-  claim @is_right(store.values) and store.follows(old store, succeeds)
-  claim if succeeds {
-    result.1.measures(store, low_runs(value, passed + result.0).width)
-  }
-
-  proof no_runs_or_all(value)
-  width = Span { base: store.width(operand.number) }
-  if not @is_shorter(edit store, limit, width) { return (operand.runs.remaining(), width) }
-
-  var runs = operand.runs, end = start, count = 0, reached = start
-  while runs.remaining() > 0 {
-    invariant @is_right(store.values) and store.follows(old store, true)
-    invariant runs.is_in(store) and end.measures(store, runs.done().width)
-    invariant reached.measures(store, low_runs(value, passed + count).width)
-
-    length = Span { base: runs.next(store) }
-    end = @combine(edit store, :add, end, length)
-    if length.is_short() { continue }
-    if @is_shorter(edit store, limit, end) { break }
-    count = operand.runs.remaining() - runs.remaining()
-    reached = end
-  }
-
-  (count, reached)
-}
 
 // Where the operands have the same runs, and they cancel or fill each other's gaps, the result has
 // one long run. This crosses them as one stretch. It only passes the carry on, so it doesn't matter

@@ -3,13 +3,7 @@
 part of sum
 
 // An operand, with what's left of its current run. Past its last run, that's `no_span` of zeros.
-type Operand {
-  number: Natural,
-  runs: Runs,
-  digit: Bool = false,
-  left: Span = no_span,
-  giant_cuts: Size = 0,  // How many giant stretches have come off the current run.
-}
+type Operand { number: Natural, runs: Runs, digit: Bool = false, left: Span = no_span }
 
 fn Operand.new(store: Store, number: Natural) -> Operand {
   proved require store.holds(number)
@@ -44,7 +38,6 @@ inline fn Operand.refill(edit self, store: Store) {
 
   if @left != no_span { return }
   @digit = @runs.next_is_ones()
-  @giant_cuts = 0
   if @runs.remaining() > 0 { @left = Span { base: @runs.next(store) } }
 }
 
@@ -115,7 +108,7 @@ fn Adder.carry_across(edit self, edit store: Store, problem: Problem) -> Natural
     out.wider = if a.left == no_span { b.number } else { a.number }
     stretch = @cut_stretch(edit store, edit a.left, edit b.left)
     @cross(edit store, edit out, a.digit, b.digit, stretch)
-    if not stretch.is_short() { @look_ahead(edit store, edit out, edit a, edit b) }
+    @look_ahead(edit store, edit out, edit a, edit b)
   }
 }
 

@@ -1,0 +1,153 @@
+// Finds how many runs of a number fit in a giant length, without taking them off it one at a time.
+
+part of sum
+
+// Takes as many of a stored number's lowest runs off `bits` as fit. Returns their count, and the
+// bits that are left.
+pub fn runs_within(edit store: Store, n: Natural, bits: Natural) -> (Size, Natural) {
+  spec value = (old store).value(n)
+
+  proved require value >= 0 and store.holds(bits)
+  claim store.follows(old store, succeeds)
+  claim if succeeds {
+    store.holds(result.1)
+      and store.value(result.1) == store.value(bits) - low_runs(value, result.0).width
+  }
+
+  var adder = Adder(), left = Span { base: bits }
+  {
+    edge = adder.cut_runs(edit store, n, 0, edit left)
+    (edge, adder.settle(edit store, left))
+  } catch Postponed(_) {
+    panic("the outermost caller waits for every problem")
+  }
+}
+
+// Where runs differ greatly in length, this many cuts are usually enough.
+const patience = 6
+
+// Takes as many of a stored number's runs off `left` as fit, from edge `from` up. Returns the edge
+// that it reached. Each cut copies `left`, so it takes all the slight runs that come next, and
+// after a few cuts the rest are found by a search.
+fn Adder.cut_runs(edit self, edit store: Store, n: Natural, from: Size, edit left: Span) -> Size {
+  spec value = (old store).value(n)
+  spec goal = position_of(value, from) + (old left).value(old store)
+
+  proved require @is_right(store.values) and left.is_in(store)
+  proved require value >= 0 and from <= lengths_of(value).size
+  claim @is_right(store.values) and store.follows(old store, succeeds)
+  claim if succeeds {
+    from <= result and left.measures(store, goal - position_of(value, result))
+  }
+
+  var edge = from
+  for _ in 0..patience {
+    invariant @is_right(store.values) and store.follows(old store, true)
+    invariant from <= edge <= lengths_of(value).size
+    invariant left.measures(store, goal - position_of(value, edge))
+
+    if edge == store.runs_of(n).size { return edge }
+    if @is_shorter(edit store, left, run_at(store, n, edge)) { return edge }
+
+    guess = max(@skip_slight(edit store, n, edge, left.base), edge + 1)
+    (start, end) = @bounds(edit store, n, edge, guess)
+    limit = @combine(edit store, :add, start, left)
+    if @is_shorter(edit store, limit, end) { break }
+    left = @combine(edit store, :subtract, limit, end)
+    edge = guess
+  }
+
+  limit = Span { base: @settle(edit store, left) }
+  (reached, taken) = @search(edit store, n, edge, limit)
+  left = @combine(edit store, :subtract, limit, taken)
+  reached
+}
+
+// Returns the highest edge that's within `limit` of edge `from`, and how far that is. The stride
+// doubles until it goes too far, and is then halved.
+fn Adder.search(edit self, edit store: Store, n: Natural, from: Size, limit: Span) -> (Size, Span) {
+  spec value = (old store).value(n)
+
+  proved require @is_right(store.values) and limit.is_in(store) and value >= 0
+  claim @is_right(store.values) and store.follows(old store, succeeds)
+  claim if succeeds {
+    from <= result.0
+      and result.1.measures(store, position_of(value, result.0) - position_of(value, from))
+  }
+
+  var edge = from, taken = no_span, highest = store.runs_of(n).size, stride = 1
+  while edge < highest {
+    invariant @is_right(store.values) and store.follows(old store, true)
+    invariant from <= edge and stride > 0
+    invariant taken.measures(store, position_of(value, edge) - position_of(value, from))
+
+    while stride > highest - edge { stride /= 2 }
+    length = @distance(edit store, n, edge, edge + stride)
+    total = @combine(edit store, :add, taken, length)
+    if @is_shorter(edit store, limit, total) {
+      highest = edge + stride - 1
+    } else {
+      taken = total
+      edge += stride
+      stride *= 2
+    }
+  }
+
+  (edge, taken)
+}
+
+// Returns the edge where the runs that are slight beside `length` end. It only compares, since each
+// wrong guess at a position could make new numbers at every level.
+fn Adder.skip_slight(
+  edit self,
+  edit store: Store,
+  n: Natural,
+  from: Size,
+  length: Natural,
+) -> Size {
+  spec run_count = lengths_of((old store).value(n)).size
+
+  proved require @is_right(store.values) and store.holds(n) and store.holds(length)
+  proved require from <= run_count
+  claim @is_right(store.values) and store.follows(old store, succeeds)
+  claim if succeeds { result <= run_count }
+
+  if @is_less(edit store, store.width(n), length) { return store.runs_of(n).size }
+
+  for edge in from..store.runs_of(n).size {
+    invariant @is_right(store.values) and store.follows(old store, true)
+
+    if not @is_slight(edit store, run_at(store, n, edge).base, length) { return edge }
+  }
+
+  store.runs_of(n).size
+}
+
+// A slight length is narrower by at least this many bits.
+const slight_bits = 24
+
+// Guesses whether `part` is slight beside `whole`, from their widths, without subtracting them.
+fn Adder.is_slight(edit self, edit store: Store, part: Natural, whole: Natural) -> Bool {
+  proved require @is_right(store.values) and store.holds(part) and store.holds(whole)
+  claim @is_right(store.values) and store.follows(old store, succeeds)
+
+  narrow = store.width(part)
+  wide = store.width(whole)
+  seem_close = (wide.is_word() or store.width(narrow) == store.width(wide))
+    and lowest_limb(store, wide) -% lowest_limb(store, narrow) < slight_bits
+  not seem_close and @is_less(edit store, narrow, wide)
+}
+
+fn lowest_limb(store: Store, n: Natural) -> u64 {
+  if n.is_word() { return n.bits }
+
+  lengths = store.runs_of(n)
+  var limb = if lengths.size % 2 == 1 { u64.max_value() } else { 0 }, position: u64 = 0
+  for length in lengths {
+    if length.bits >= 64 - position { break }
+    position += length.bits
+    limb ^= u64.max_value() <<% position
+  }
+
+  limb
+}
