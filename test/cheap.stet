@@ -9,6 +9,9 @@ fn main() {
   check_cancelling_sum()
   check_top_bit(steps: 4000, max_nodes: 1_000_000)
   check_top_bit(steps: 16_000, max_nodes: 10_000_000)
+  check_nested(steps: 40, max_nodes: 1_000_000)
+  check_nested(steps: 100, max_nodes: 10_000_000)
+  check_nested(steps: 200, max_nodes: 100_000_000)
 }
 
 fn check_powers() {
@@ -72,4 +75,20 @@ fn check_top_bit(steps: Size, max_nodes: Size) {
   if bit != giant.of(1) { panic("the top bit isn't 1") }
   if cleared != widening(edit pool, 0, steps, kept: [cleared, doubled]) { panic("wrongly cleared") }
   if doubled != widening(edit pool, 2, steps, kept: [doubled]) { panic("wrongly doubled") }
+}
+
+// Takes steps of n -> n*2^n + 1, and of q -> q*2^n + 3, which keep q at 3n.
+fn check_nested(steps: Size, max_nodes: Size) {
+  var pool = Pool(max_nodes), n = giant.of(3), q = giant.of(9), previous = n
+  for _ in 0..steps {
+    q = pool.add(pool.shl(q, n), giant.of(3))
+    previous = replace(edit n, pool.add(pool.shl(n, n), giant.of(1)))
+    pool.keep_only([n, q, previous])
+  }
+
+  if promptly("n*3", () => pool.mul(n, giant.of(3))) != q { panic("n*3 is wrong") }
+  if promptly("n + 2n", () => pool.add(n, pool.add(n, n))) != q { panic("n + 2n is wrong") }
+  if promptly("undoing a shift", () => pool.shr(n, previous)) != previous {
+    panic("it's not undone")
+  }
 }
