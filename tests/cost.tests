@@ -180,3 +180,33 @@ test "getting at any bit of a wide number takes nodes in proportion to its own" 
     expect_cheap(pool, [n, signed], total, times: 15, (edit tight) => tight.add(n, signed))
   }
 }
+
+type Offset = Int where -5 <= it <= 5
+
+// Such a number's width has far more runs than it does, and those of every level below.
+test "sums and shifts of a nested number take nodes in proportion to its own" (offset: Offset) {
+  less = giant.of(each(0, 1))
+  var pool = Pool(max_nodes: 10_000_000), n = giant.of(3), previous = n
+  for _ in 0..30 {
+    previous = replace(edit n, pool.add(pool.shl(pool.sub(n, less), n), giant.of(offset)))
+  }
+
+  high = pool.sub(previous, less)
+  for factor in [3, 1001] {
+    product =
+      pool.add(pool.shl(pool.mul(high, giant.of(factor)), previous), giant.of(factor * offset))
+    expect_cheap(pool, [n], product, times: 6, (edit tight) => tight.mul(n, giant.of(factor)))
+  }
+
+  undone = pool.sub(high, giant.of(Int(offset < 0)))
+  expect_cheap(pool, [n, previous], undone, times: 6, (edit tight) => tight.shr(n, previous))
+
+  top = pool.sub(pool.bit_length(n), giant.of(1))
+  expect_cheap(pool, [n, top], giant.of(1), times: 6, (edit tight) => tight.shr(n, top))
+
+  for addend in [giant.of(5), previous, previous.neg()] {
+    total = pool.add(n, addend)
+    expect_cheap(pool, [n, addend], total, times: 6, (edit tight) => tight.add(n, addend))
+    expect_cheap(pool, [total, n], addend, times: 6, (edit tight) => tight.sub(total, n))
+  }
+}
