@@ -23,12 +23,16 @@ fn Adder.look_ahead(
     @cross_covered(edit store, edit out, edit b, edit a, is_a_long: false)
   }
 
-  if a.left == no_span and b.left == no_span {
-    if a.runs.remaining() >= b.runs.remaining() {
-      @cross_twins(edit store, edit out, edit a, edit b)
-    } else {
-      @cross_twins(edit store, edit out, edit b, edit a)
-    }
+  if a.left != no_span or b.left != no_span { return }
+  if not passes_carry(out.operation, a.runs.next_is_ones(), b.runs.next_is_ones()) { return }
+
+  // Twins are measured in the operand whose top is nearer, or in the longer if both tops are near.
+  longest = max(a.runs.remaining(), b.runs.remaining())
+  are_near = longest - a.runs.shared_count(store, b.runs) <= 2 * few_runs
+  if (a.runs.remaining() == longest) == are_near {
+    @cross_twins(edit store, edit out, edit a, edit b)
+  } else {
+    @cross_twins(edit store, edit out, edit b, edit a)
   }
 }
 
@@ -118,6 +122,7 @@ fn Adder.cross_twins(
 ) {
   proved require @is_right(store.values) and out.lines_up(store, long, other)
   proved require long.left == no_span and other.left == no_span
+  proved require passes_carry(out.operation, long.runs.next_is_ones(), other.runs.next_is_ones())
   claim @is_right(store.values) and store.builds_on(old store)
   claim every is_a_long: Bool {
     if succeeds and (old out).agrees(old store, old long, old other, is_a_long) {
@@ -127,7 +132,6 @@ fn Adder.cross_twins(
 
   long_digit = long.runs.next_is_ones()
   other_digit = other.runs.next_is_ones()
-  if not passes_carry(out.operation, long_digit, other_digit) { return }
 
   // The endless zeros above a number match any run of the other's.
   shared = long.runs.shared_count(store, other.runs)
@@ -136,13 +140,46 @@ fn Adder.cross_twins(
 
   passed = long.passed(store)
   (start, end) = @bounds(edit store, long.number, passed, passed + count)
-  stretch = @combine(edit store, :subtract, end, start)
   proof twin_runs(long.runs, other.runs, shared)
   proof if count > shared { one_more_run(long.runs.number.value, passed + shared) }
-  @cross(edit store, edit out, long_digit, other_digit, stretch)
+  @cross_between(edit store, edit out, long_digit, other_digit, start, end)
   out.wider = long.number
   long.runs.skip(store, count)
   other.runs.skip(store, shared)
+}
+
+// Crosses a stretch that only passes the carry on. If it lengthens the result's run, it's measured
+// together with the light stretches before it, which often start at a far simpler position.
+fn Adder.cross_between(
+  edit self,
+  edit store: Store,
+  edit out: Output,
+  a: Bool,
+  b: Bool,
+  start: Span,
+  end: Span,
+) {
+  spec length = end.value(old store) - start.value(old store)
+  spec below = Bits { width: (old out).done(old store).width }
+  spec a_bits = below.with_run(a, length)
+  spec b_bits = below.with_run(b, length)
+
+  proved require @is_right(store.values) and out.is_in(store) and passes_carry(out.operation, a, b)
+  proved require start.is_in(store) and end.is_in(store) and length > 0
+  claim @is_right(store.values) and store.builds_on(old store)
+  claim if succeeds { out.is_in(store) }
+  claim if succeeds { out.done(store).width == a_bits.width }
+  claim if succeeds {
+    out.total(store) == (old out).total(old store) + out.operation.of(a_bits.value, b_bits.value)
+  }
+
+  if start != no_span and column(out.operation, a, b, out.carry).digit == out.digit {
+    rest_start = @combine(edit store, :subtract, start, out.rest)
+    out.rest = @combine(edit store, :subtract, end, rest_start)
+  } else {
+    stretch = @combine(edit store, :subtract, end, start)
+    @cross(edit store, edit out, a, b, stretch)
+  }
 }
 
 // Equal runs that start at the same column have the same bits, or else the opposite ones.

@@ -46,6 +46,7 @@ inline fn Adder.is_shorter(edit self, edit store: Store, a: Span, b: Span) -> Bo
   claim if succeeds { result == (a.value(store) < b.value(store)) }
 
   if a.is_short() or b.is_short() { return a.base.bits < b.base.bits }
+  if a.base == b.base { return a.offset < b.offset }
 
   a_length = @settle(edit store, a)
   b_length = @settle(edit store, b)
@@ -68,7 +69,7 @@ inline fn Adder.combine(
   moved = match operation {
     :add if a.is_short() => b.moved_by(Int(a.base.bits))
     :add if b.is_short() => a.moved_by(Int(b.base.bits))
-    :subtract if a == b => some(no_span)
+    :subtract if a.base == b.base => some(Span { base: word(u64(a.offset - b.offset)) })
     :subtract if b.is_short() => a.moved_by(-Int(b.base.bits))
     else => none
   }

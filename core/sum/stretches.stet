@@ -47,20 +47,26 @@ type Output {
   from: Size,
   wider: Natural,  // An operand that has all the columns so far.
   digit: Bool = false,
-  length: Span = no_span,
   carry: Bool = false,
+
+  // The highest run's length is in two parts, so that its heaviest stretch is only added once.
+  heaviest: Span = no_span,
+  rest: Span = no_span,
 }
 
 spec fn Output.is_in(self, store: Store) -> Bool {
   @from <= store.drafts.size
-    and @length.is_in(store)
+    and @heaviest.is_in(store)
+    and @rest.is_in(store)
     and @done(store).width >= 0
-    and if @length == no_span { @from == store.drafts.size and not @digit }
+    and if @length(store) == 0 { @from == store.drafts.size and not @digit }
 }
 
 spec fn Output.done(self, store: Store) -> Bits {
-  ended_runs(store.drafted.lengths, @from, not @digit).with_run(@digit, @length.value(store))
+  ended_runs(store.drafted.lengths, @from, not @digit).with_run(@digit, @length(store))
 }
+
+spec fn Output.length(self, store: Store) -> Int { @heaviest.value(store) + @rest.value(store) }
 
 spec fn ended_runs(drafted: [Int], from: Size, top_digit: Bool) -> Bits {
   opaque
@@ -165,10 +171,11 @@ fn Adder.finish(edit self, edit store: Store, edit out: Output) -> Natural {
     width = @combine(edit store, :add, width, one_bit)
   }
 
+  highest = @combine(edit store, :add, out.rest, out.heaviest)
   if out.digit {
-    store.push(@settle(edit store, out.length))
+    store.push(@settle(edit store, highest))
   } else {
-    width = @combine(edit store, :subtract, width, out.length)
+    width = @combine(edit store, :subtract, width, highest)
   }
 
   store.finish(out.from, @settle(edit store, width))
@@ -213,10 +220,14 @@ inline fn Adder.write(edit self, edit store: Store, edit out: Output, digit: Boo
   if length == no_span { return }
 
   if digit == out.digit {
-    out.length = @combine(edit store, :add, out.length, length)
+    is_heaviest = length.weight(store) >= out.heaviest.weight(store)
+    lighter = if is_heaviest { replace(edit out.heaviest, length) } else { length }
+    out.rest = @combine(edit store, :add, out.rest, lighter)
   } else {
-    if out.length != no_span { store.push(@settle(edit store, out.length)) }
+    ended = @combine(edit store, :add, out.rest, out.heaviest)
+    if ended != no_span { store.push(@settle(edit store, ended)) }
     out.digit = digit
-    out.length = length
+    out.heaviest = length
+    out.rest = no_span
   }
 }
