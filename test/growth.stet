@@ -14,6 +14,7 @@ fn main() {
   check_tall_lengths()
   check_ragged_towers()
   check_shifts()
+  check_repeated_lengths()
   check_products()
   check_powers()
   check_reading()
@@ -146,6 +147,23 @@ fn check_shifts() {
       }
     }
   }
+}
+
+// The number has `size` gaps that are all the same length, which has about as many runs.
+fn get_top_bit(size: Size) -> Duration {
+  var pool = Pool(max_nodes), n = pool.read("2^3^{size}"), gaps = 1
+  while gaps < size {
+    n = pool.add(pool.shl(n, pool.bit_length(n)), n)
+    gaps *= 2
+  }
+
+  top = pool.sub(pool.bit_length(n), giant.of(1))
+  shift_right(pool, n, top)
+}
+
+// A length that's stored once is paid for about once, however often it's used.
+fn check_repeated_lengths() {
+  expect_linear("getting the top bit over equal gaps", 512, size => get_top_bit(size))
 }
 
 // Where a long run is, among many short ones.
