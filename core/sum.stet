@@ -234,16 +234,21 @@ fn Adder.outermost_answer(edit self, edit store: Store, problem: Problem) -> Nat
   }
 }
 
+// A flat problem with fewer nodes than this is about as quick to work out again as to remember.
+const min_remembered_nodes = 64
+
 fn Adder.answer(edit self, edit store: Store, problem: Problem) -> Natural {
   proved require @is_right(store.values) and problem.is_in(store.values)
   claim @is_right(store.values) and store.follows(old store, succeeds)
   claim if succeeds { problem.has_answer(store.values, result) }
 
   if problem.quick_answer(store) is some(answer) { return answer }
-  if problem.is_flat(store) { return problem.flat_answer(edit store) }
+  are_flat = problem.is_flat(store)
+  nodes = node_count(store, problem.a) + node_count(store, problem.b)
+  if are_flat and nodes < min_remembered_nodes { return problem.flat_answer(edit store) }
   if @answers.get(problem) is some(answer) { return answer }
 
-  found = @solve(edit store, problem)
+  found = if are_flat { problem.flat_answer(edit store) } else { @solve(edit store, problem) }
   @remember(edit store, problem, found)
   found
 }
