@@ -183,8 +183,12 @@ fn times_blocks(
 
 fn next_step(store: Store, n: Natural, blocks: [Block], max_limbs: Int) -> effort.Step {
   if n.is_word() or min(store.runs_of(n).size, 2 * blocks.size) < min_joined_runs { return :cut }
+  if is_one_block_repeated(blocks) { return :cut }
   effort.next_step(Shape(store, n), shape_of(blocks), min(max_limbs, store.room() / 2))
 }
+
+// The lowest block may differ, as it does in 1 + x + x^2 + ..., where it has no zeros.
+fn is_one_block_repeated(blocks: [Block]) -> Bool { blocks[1..].all(block => block == blocks[1]) }
 
 fn shape_of(blocks: [Block]) -> Shape {
   Shape {
@@ -213,7 +217,13 @@ fn times_halves(
   proof halves_have_places(place, store.values, store.values, blocks, half)
   low = times_blocks(edit store, n, blocks[..half], max_limbs, place)
   proof halves_have_places(place, old store.values, store.values, blocks, half)
-  high = times_blocks(edit store, n, blocks[half..], max_limbs, place_after(place, half))
+  high = if blocks[..half] == blocks[half..] {
+    proof equal_halves(place, store.values, blocks, half, value, store.value(low))
+    low
+  } else {
+    times_blocks(edit store, n, blocks[half..], max_limbs, place_after(place, half))
+  }
+
   proof halves_have_places(place, old store.values, store.values, blocks, half)
   low_width = total_width(edit store, blocks[..half], place)
   raised = shift.left(edit store, high, low_width)
@@ -221,12 +231,18 @@ fn times_halves(
   sum.add(edit store, low, raised)
 }
 
-// Returns the middle, or else the nearest long run if there are few. Closing in on one by halves
-// would leave the short runs beside it in many small pieces.
+// Returns how many of the blocks go in the lower part, which is usually half of them.
 fn place_to_cut(blocks: [Block]) -> Size {
   claim result <= blocks.size
 
   middle = blocks.size / 2
+
+  // Equal halves only take one product, so a lowest block that would spoil them comes off first.
+  if is_one_block_repeated(blocks) {
+    return if blocks[..middle] == blocks[middle..] { middle } else { 1 }
+  }
+
+  // Closing in on a long run by halves would leave the short runs beside it in many small pieces.
   if not shape_of(blocks).is_clustered() { return middle }
   for distance in 0..=middle {
     for at in [middle - distance, blocks.size - 1 - (middle - distance)] {

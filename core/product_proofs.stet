@@ -94,3 +94,60 @@ proof fn halves_add_up(place: Place, half: Int, count: Int, n: Int, low: Int, hi
 
   if place.width(half) >= 0 { pow2_of_sum(place.below().width, place.width(half)) }
 }
+
+// `n` times the next `count` blocks, worked out from their lengths alone.
+spec fn Place.times(self, count: Int, n: Int) -> Int {
+  decreases max(count, 0)
+
+  if count <= 0 { return 0 }
+  @times(count - 1, n) + @after(count - 1).times_first(n) * pow2(@width(count - 1))
+}
+
+spec fn Place.times_first(self, n: Int) -> Int { (n * pow2(@length(1)) - n) * pow2(@length(0)) }
+
+proof fn halves_stay_level(
+  place: Place,
+  values: Values,
+  blocks: [Block],
+  half: Size,
+  count: Size,
+  n: Int,
+) {
+  spec upper = place.after(half)
+  spec product = place.times(count, n)
+
+  require place.has(values, blocks), count <= half <= blocks.size, blocks[..half] == blocks[half..]
+  decreases count
+
+  claim 0 <= place.width(count) and place.width(count) == upper.width(count)
+  claim place.gives(count, n, product) and upper.gives(count, n, product)
+
+  if count > 0 {
+    lower = place.times(count - 1, n)
+    last = place.after(count - 1)
+    halves_stay_level(place, values, blocks, half, count - 1, n)
+    prove blocks[..half][count - 1] == blocks[half..][count - 1]
+    block_has_its_lengths(last, values, blocks[count - 1])
+    block_has_its_lengths(upper.after(count - 1), values, blocks[half + count - 1])
+    one_block(last, n)
+    one_block(upper.after(count - 1), n)
+    halves_add_up(place, count - 1, count, n, lower, last.times_first(n))
+    halves_add_up(upper, count - 1, count, n, lower, last.times_first(n))
+  }
+}
+
+proof fn equal_halves(
+  place: Place,
+  values: Values,
+  blocks: [Block],
+  half: Size,
+  n: Int,
+  product: Int,
+) {
+  require place.has(values, blocks), half <= blocks.size, blocks[..half] == blocks[half..]
+  require place.gives(half, n, product)
+  claim place.after(half).gives(half, n, product)
+
+  halves_stay_level(place, values, blocks, half, half, n)
+  prove product == place.times(half, n)
+}

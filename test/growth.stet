@@ -16,6 +16,7 @@ fn main() {
   check_shifts()
   check_repeated_lengths()
   check_products()
+  check_series()
   check_powers()
   check_reading()
   check_loading()
@@ -193,6 +194,19 @@ fn check_products() {
     for second in Layout.all {
       expect_linear("{first} times {second}", 300, exponent => multiply(first, second, exponent))
     }
+  }
+}
+
+fn square_series(terms: Size, gap: Str) -> Duration {
+  var pool = Pool(max_nodes)
+  n = pool.read(List.filled_by(terms, at => "2^({at}*{gap})").join("+"))
+  timed(() => _ = pool.mul(n, n))
+}
+
+// Squaring 1 + x + x^2 + ... is nearly linear, whether or not its gaps suit binary.
+fn check_series() {
+  for gap in ["10", "1000", "5000", "20000", "500000", "2^100"] {
+    expect_linear("squaring a series in 2^{gap}", 500, terms => square_series(terms, gap))
   }
 }
 
