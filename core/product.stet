@@ -214,7 +214,6 @@ fn times_halves(
   }
 
   half = place_to_cut(blocks)
-  proof halves_have_places(place, store.values, store.values, blocks, half)
   low = times_blocks(edit store, n, blocks[..half], max_limbs, place)
   proof halves_have_places(place, old store.values, store.values, blocks, half)
   high = if blocks[..half] == blocks[half..] {
@@ -224,7 +223,6 @@ fn times_halves(
     times_blocks(edit store, n, blocks[half..], max_limbs, place_after(place, half))
   }
 
-  proof halves_have_places(place, old store.values, store.values, blocks, half)
   low_width = total_width(edit store, blocks[..half], place)
   raised = shift.left(edit store, high, low_width)
   proof halves_add_up(place, half, blocks.size, value, store.value(low), store.value(high))

@@ -149,5 +149,4 @@ proof fn equal_halves(
   claim place.after(half).gives(half, n, product)
 
   halves_stay_level(place, values, blocks, half, half, n)
-  prove product == place.times(half, n)
 }

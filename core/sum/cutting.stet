@@ -44,6 +44,8 @@ fn Adder.cut_runs(edit self, edit store: Store, n: Natural, from: Size, edit lef
   for _ in 0..patience {
     invariant @is_right(store.values) and store.follows(old store, true)
     invariant from <= edge <= lengths_of(value).size
+
+    // What's left still ends at the same position.
     invariant left.measures(store, goal - position_of(value, edge))
 
     if edge == store.runs_of(n).size { return edge }
@@ -79,6 +81,8 @@ fn Adder.search(edit self, edit store: Store, n: Natural, from: Size, limit: Spa
   while edge < highest {
     invariant @is_right(store.values) and store.follows(old store, true)
     invariant from <= edge and stride > 0
+
+    // `taken` is the length of the runs that are known to fit.
     invariant taken.measures(store, position_of(value, edge) - position_of(value, from))
 
     while stride > highest - edge { stride /= 2 }
@@ -115,8 +119,6 @@ fn Adder.skip_slight(
   if @is_less(edit store, store.width(n), length) { return store.runs_of(n).size }
 
   for edge in from..store.runs_of(n).size {
-    invariant @is_right(store.values) and store.follows(old store, true)
-
     if not @is_slight(edit store, run_at(store, n, edge).base, length) { return edge }
   }
 

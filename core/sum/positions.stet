@@ -59,7 +59,6 @@ fn Adder.leg(edit self, edit store: Store, route: Route, from: Size, earlier: Le
   var leg = @first_leg(edit store, route, from)
   while leg.edge != route.last {
     invariant @is_right(store.values) and store.follows(old store, true)
-    invariant leg.length.measures(store, route.distance(old store, from, leg.edge))
 
     if earlier is some(before) and @should_join(edit store, before, leg) { break }
     next = @leg(edit store, route, leg.edge, leg)
@@ -83,9 +82,6 @@ fn Adder.first_leg(edit self, edit store: Store, route: Route, from: Size) -> Le
 
   var leg = Leg { edge: from }
   while leg.edge != route.last {
-    invariant @is_right(store.values) and store.follows(old store, true)
-    invariant leg.length.measures(store, route.distance(old store, from, leg.edge))
-
     at = if route.is_upward { leg.edge } else { leg.edge - 1 }
     length = run_at(store, route.number, at)
     if leg.nodes > 0 and not length.is_short() { break }
