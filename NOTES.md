@@ -1,10 +1,11 @@
 # Notes
 
 ## Open questions about the spec
-- **What should a budget below what the pool already holds do?** The ticket allows any budget,
-  including 0, and has every number go on working. But then a pool that holds 3 nodes could have a
-  budget of 2, against rule 3. Here rule 3 wins: just that change fails with `BudgetTooSmall`, and
-  the pool keeps its budget and its numbers. To go lower, free some with `keep_only` first.
+- **May a product be slower than it was, to keep its memory small?** What was quick should stay
+  quick, but a larger budget mustn't take much more memory. They clash where many different terms
+  are evenly spaced and far apart, since binary is quickest there, and takes tens of times what the
+  answer does. Here memory wins. Squaring and multiplying (2^1000000+1)^1000 by hand takes 30 s and
+  170 MB, where plain binary takes 3 s and 560 MB. `pow` takes 3 s and 15 MB.
 
 ## Rules that must always hold
 1. Equal numbers are stored in the same way, and are `==`, however I computed them. Even a saved
@@ -16,7 +17,9 @@
    includes text that's refused, for any reason.
 5. What's printed is exactly the number, and is never cut short.
 6. A number with few runs is cheap, however long it is, and no tower is too tall for the stack. That
-   counts the runs at every level: its own, and those of its lengths and widths.
+   counts the runs at every level: its own, and those of its lengths and widths. The room for a sum
+   or a shift grows about as the nodes of its operands and answer do, and not as their square.
+   README.md lists the shapes that are known to fall short.
 7. A number that I kept never changes, and one that I let go is never read as another.
 8. Whatever is printed reads back as the same number, and whatever is saved loads as the same
    numbers, given room.
@@ -24,7 +27,11 @@
 10. No text makes reading or loading panic, however deeply it's nested.
 11. Changing the budget changes none of my numbers, and no other call changes the budget.
 12. An operation that failed only for lack of room works once I've raised the budget enough, and
-    gives the answer that a roomy pool gives.
+    gives the answer that a roomy pool gives, unless that's over every budget, as 3^2^64 is.
+13. A budget below what my pool holds is refused, and changes nothing.
+14. A product that fits in one budget is never much slower, or much larger in memory, with a larger
+    one.
+15. A power takes about as long as squaring and multiplying by hand, or less.
 
 ## Other rules
 - A node is one stored run length. The budget is the pool's, and includes an operation's scratch, so

@@ -49,9 +49,15 @@ demo/main.stet is a longer tour. Build it with `stet build demo/main.stet -o tmp
 
 ## Pools and the budget
 A pool stores each value once, and a node is one stored run length. An operation that needs more
-nodes than are left fails with `OverBudget`, and leaves the pool as it was. Scratch work counts too,
-and where the runs are giant it can be ten times the result or more, so be generous. Memory is only
-taken as it's needed: 8 bytes for a node, and about 100 more for a stored number.
+nodes than are left fails with `OverBudget`, and leaves the pool as it was. Scratch work counts too.
+Allow five times the nodes of the operands and the answer together, or fifteen times where the runs
+are giant. A few shapes need more: see "What's still costly".
+
+It's safe to be generous. Memory is only taken as it's needed: 8 bytes for a node, and about 100
+more for a stored number. A pool keeps the memory of its largest operation. A product may use spare
+room to work in binary, which takes up to about 35 MB, or 1 KB for each run of its factors or of a
+partial product. That can be five times its memory in the smallest pool that it fits in, and it
+doesn't grow any further with the budget.
 
 A pool holds every result until you call `keep_only`, so call that in long loops. Don't use a number
 that you didn't keep, or another pool's: the pool's methods panic, and `==` on it can't be trusted.
@@ -87,7 +93,7 @@ negates the first term. So `-2^2` is -4, and `2^-1` is malformed.
 |-|-|
 | `Malformed { offset }` | The text isn't an expression, whatever the budget. The offset is that of the first byte that can't continue one, from 0, or the text's size if it stops early. |
 | `NegativeExponent { offset }` | An exponent is negative. The offset is that of its `^`. |
-| `OverBudget` | The nodes ran out first. A long sum needs about twice its answer's, or more if its runs are giant. |
+| `OverBudget` | The nodes ran out first. A long sum needs about twice its answer's, or ten times or more if giant terms cancel. |
 
 ## Saving and loading
 `save` never fails, and takes none of the budget. Its text depends only on the numbers' values, and
@@ -133,18 +139,43 @@ These are from bench/main.stet, on one core.
 | Towers 10 high, which differ at every level | 11 µs | 80 µs | under 1 µs |
 | The same, 100,000 high | 0.4 s | 4 s | 5 ms |
 
-400 steps of n -> n * 2^n take 0.05 s, and adding up the towers of height 1 to 400 takes 0.04 s.
+400 steps of n -> n * 2^n take 0.04 s, and adding up the towers of height 1 to 400 takes 0.05 s.
+
+These are shapes from test/cheap.stet. The room includes the operands and the answer.
+
+| Operation | Time | Room, in nodes |
+|-|-|-|
+| Tripling the 677,000 nodes that 100 steps of n -> n * 2^n + 1 make | 1 ms | 700,000 |
+| Undoing its last shift | 30 ms | 1,000,000 |
+| Getting, clearing or doubling the top bit, above 16,000 gaps of 4^i bits | 2 ms | 210,000 |
+| Reading a sum of 10,000 giant terms that partly cancel, whose answer has 267,000 nodes | 0.3 s | 2,700,000 |
+| `(2^60000+1)^1500`, which has 808,000 nodes | 0.2 s | 4,000,000 |
 
 A sum's time grows with the runs at every level: the number's own, its lengths', and so on. So a
 number can have two runs and still be large, as that sequence's last is, with 320,000 nodes. A
 right shift costs about as much as a sum. A product takes a shift and a sum for each run of ones in
-one factor, but where both have long stretches of short runs, of up to 2,048 bits each, those are
-multiplied in binary. The budget limits memory, and not time.
+one factor, unless it's quicker to multiply the factors, or pieces of them, in binary. A power
+squares, or multiplies by its base over and over, whichever looks quicker. The budget limits memory,
+and not time.
 
 Reading takes 0.15 s for the 621,260 bytes that 3^1000000 prints as, and 0.3 s for a tower 100,000
 high. A flat sum's terms are paired off, so its time is nearly linear, but a product's factors are
-multiplied from the left. Loading the result of those 400 steps takes 0.04 s, or 2 s in a pool
+multiplied from the left. Loading the result of those 400 steps takes 0.02 s, or 0.4 s in a pool
 that's only a tenth larger than it.
+
+## What's still costly
+| Shape | Example | Cost |
+|-|-|-|
+| A product of many different terms that are evenly spaced and far apart | Squaring 20,000 terms c * 2^(30000*i), with each c under 256 | 12 s |
+| | (2^1000000+1)^1000, by squaring with `mul` | 30 s, or 3 s by `pow` |
+| A high power of such a sum | `(2^6000000+1)^1500` | 9 s |
+| Many short runs above a giant one, in both factors | Squaring `3^10000000*2^2^100` | 5 s and 1 GB, or 0.6 s by `pow` |
+| Nested numbers whose lengths interleave | With m for the previous n, take 100 steps of n -> m * 2^n + 1, which make 180,000 nodes. Then n + m - n | 4,600,000 nodes, 0.8 s |
+| A few lengths that have many runs, used over and over in no pattern | The top bit above 8,000 gaps of 3^16000 or 5^11000 bits, which have 54,000 nodes | 8,300,000 nodes, 0.2 s |
+| Reading a tower that has a product at each level | `4^(4^(…)-1)-1`, 5,000 high | 5 s, and it's quadratic |
+| Reading a long product | `1*2*…*30000` | 12 s, and it's quadratic |
+| Reading a sum that's nested from the left | `((2^0+2^100)+2^200)+…`, with 40,000 terms | 9 s, and it's quadratic |
+| Loading many lengths that are over 1,000 levels deep, in a roomy pool | 126,000 nodes | 550 MB |
 
 ## What's proved
 These rules hold for numbers of any size. They cover every call that returns or fails. Unless a rule
@@ -197,9 +228,11 @@ decimals, and `crc` for the checksum.
 - That no text panics `read` or `load`. Parentheses are tried a million deep.
 - That a sum's tables and a product's limbs count against the budget, that an operation leaves only
   its result behind, and that `keep_only` frees all that its list doesn't need.
-- That numbers with few runs are cheap. That's tried on the shapes in tests/cost.tests and
-  tests/towers.tests, under budgets that are too tight for a slow method. test/growth.stet times the
-  work that takes no nodes, reading, loading and changing the budget.
+- That numbers with few runs are cheap. That's tried on the shapes in tests/cost.tests,
+  tests/towers.tests and test/cheap.stet, under budgets that are too tight for a slow method.
+  test/growth.stet times the work that takes no nodes, reading, loading and changing the budget.
+- That a power is about as quick as squaring by hand, in test/growth.stet, and that a larger budget
+  doesn't make a product much slower or larger, in test/budgets.stet.
 
 ## What's checked at run time
 A number from another pool is refused unless its slot, its serial and a 64-bit hash of its value all

@@ -267,7 +267,7 @@ pub fn Pool.sub(edit self, a: Giant, b: Giant) -> Giant fails OverBudget {
   @add(a, b.neg())
 }
 
-// The work grows with each number's count of long runs, times the other's count of all runs.
+// The work can grow with each number's count of long runs, times the other's count of all runs.
 pub fn Pool.mul(edit self, a: Giant, b: Giant) -> Giant fails OverBudget {
   spec first = (old self).value(a)
   spec second = (old self).value(b)
