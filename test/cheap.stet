@@ -54,12 +54,19 @@ fn check_cancelling_sum() {
   if promptly("the sum reordered", () => pool.read(reordered)) != n { panic("the order matters") }
 }
 
-// Takes n -> n*2^(4^i) + 1 for each i from `steps` down to 1, and frees all else but `kept`.
+// Takes n -> n*2^(4^i) + 1 for each i from `steps` down to 1, and frees all else but `kept`. A step
+// copies n, so they're gathered into one shift and sum for each hundred.
 fn widening(edit pool: Pool, start: Int, steps: Size, kept: [Giant]) -> Giant {
-  var n = giant.of(start)
+  var n = giant.of(start), low = giant.of(0), bits = giant.of(0)
   for i in reverse 1..steps + 1 {
-    n = pool.add(pool.shl(n, pool.power_of_two(giant.of(2 * i))), giant.of(1))
-    pool.keep_only(kept + [n])
+    gap = pool.power_of_two(giant.of(2 * i))
+    low = pool.add(pool.shl(low, gap), giant.of(1))
+    bits = pool.add(bits, gap)
+    if i % 100 == 1 {
+      n = pool.add(pool.shl(n, bits), low)
+      (low, bits) = (giant.of(0), giant.of(0))
+      pool.keep_only(kept + [n])
+    }
   }
 
   n
@@ -68,6 +75,8 @@ fn widening(edit pool: Pool, start: Int, steps: Size, kept: [Giant]) -> Giant {
 fn check_top_bit(steps: Size, max_nodes: Size) {
   var pool = Pool(max_nodes)
   n = widening(edit pool, 1, steps, kept: [])
+  if steps == 16_000 and pool.node_count() != 79_971 { panic("n has the wrong nodes") }
+
   top = pool.sub(pool.bit_length(n), giant.of(1))
   bit = promptly("getting the top bit", () => pool.shr(n, top))
   cleared = promptly("clearing the top bit", () => pool.sub(n, pool.power_of_two(top)))
