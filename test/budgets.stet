@@ -54,6 +54,9 @@ fn multiply(first: Str, second: Str, max_nodes: Size) -> (Duration, Size) {
   })
 }
 
+// On a busy machine, one wait for a core can triple any time that's shorter than this.
+const shortest_timing = 5ms
+
 fn check_drawn_products() {
   var rng = random.new(1)
   for spacing in Spacing.all {
@@ -63,7 +66,7 @@ fn check_drawn_products() {
       b = draw_factor(edit rng, spacing, gap)
       expect_within("a roomy product of {spacing} terms {gap} bits apart", times: 3, () => {
         (roomy, nodes) = multiply(a, b, max_nodes: 1 << 56)
-        (multiply(a, b, max_nodes: 6 * nodes).0, roomy)
+        (max(multiply(a, b, max_nodes: 6 * nodes).0, shortest_timing), roomy)
       })
     }
   }
