@@ -149,7 +149,7 @@ These are shapes from test/cheap.stet. The room includes the operands and the an
 | Undoing its last shift | 30 ms | 1,000,000 |
 | Getting, clearing or doubling the top bit, above 16,000 gaps of 4^i bits | 2 ms | 210,000 |
 | Reading a sum of 10,000 giant terms that partly cancel, whose answer has 267,000 nodes | 0.3 s | 2,700,000 |
-| `(2^60000+1)^1500`, which has 808,000 nodes | 0.2 s | 4,000,000 |
+| `(2^60000+1)^1500`, which has 808,000 nodes | 0.2 s | 3,100,000 |
 
 A sum's time grows with the runs at every level: the number's own, its lengths', and so on. So a
 number can have two runs and still be large, as that sequence's last is, with 320,000 nodes. A
