@@ -2,7 +2,8 @@
 
 Exact integers that are far too long to store bit by bit, such as 2^2^2^65536 - 7. A number is kept
 as the lengths of its runs of equal bits, and each length is such a number too. Arithmetic carries
-across a whole run at once. Any Int is a plain word.
+across a whole run at once. Numbers may be negative. One from -2^63 to 2^63 is a plain word, which
+takes no nodes.
 
 Add the package with `stet add DIR local/giant`, where DIR is this folder.
 
@@ -42,7 +43,7 @@ demo/main.stet is a longer tour. Build it with `stet build demo/main.stet -o tmp
 | `pool.read(text)` | The value of an expression, such as any that `text` returns. |
 | `pool.save(numbers)`, `pool.load(text)` | Turn a list into one line of text and back, even if it's too long to print. |
 | `n.to_int()`, `pool.to_big(n, max_bits)` | Convert back, or return none if it doesn't fit. |
-| `pool.bit_length(n)`, `pool.run_lengths(n)` | Show how the number is made up. |
+| `pool.bit_length(n)`, `pool.run_lengths(n)` | Show how the number is made up. Runs are listed from the lowest, and end with ones. |
 | `pool.keep_only(numbers)` | Frees every other number. |
 | `pool.set_max_nodes(max_nodes)` | Changes the budget. |
 | `pool.node_count()`, `pool.max_nodes()`, `pool.has(n)` | Show what the pool holds. |
@@ -176,6 +177,11 @@ that's only a tenth larger than it.
 | Reading a long product | `1*2*…*30000` | 12 s, and it's quadratic |
 | Reading a sum that's nested from the left | `((2^0+2^100)+2^200)+…`, with 40,000 terms | 9 s, and it's quadratic |
 | Loading many lengths that are over 1,000 levels deep, in a roomy pool | 126,000 nodes | 550 MB |
+
+The first of those is a choice. Binary is quickest for such products, but takes tens of times the
+memory that the answer does, so the package saves the memory. Squaring and multiplying
+(2^1000000+1)^1000 with `mul` takes 30 s and 170 MB, where plain binary takes 3 s and 560 MB. `pow`
+takes 3 s and 15 MB.
 
 ## What's proved
 These rules hold for numbers of any size. They cover every call that returns or fails. Unless a rule
