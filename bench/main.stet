@@ -3,6 +3,7 @@
 import big
 import giant { Giant, Pool }
 import random
+import /test/shapes { Sequence, ragged_tower, sequence_start, striped }
 
 const max_nodes = 200_000_000
 
@@ -38,25 +39,12 @@ fn time_words() {
   verify(total == giant.of(149_999_985_000_000))
 }
 
-// Returns a number with an even `run_count`, whose runs have up to `longest` bits each.
-// allow(may-not-terminate): each call gets about half of the runs.
-fn striped(edit pool: Pool, edit rng: random.Rng, run_count: Size, longest: Size) -> Giant {
-  if run_count == 2 {
-    ones = pool.sub(pool.power_of_two(giant.of(1 + rng.below(longest))), giant.of(1))
-    return pool.shl(ones, giant.of(1 + rng.below(longest)))
-  }
-
-  low_count = run_count / 4 * 2
-  low = striped(edit pool, edit rng, low_count, longest)
-  high = striped(edit pool, edit rng, run_count - low_count, longest)
-  pool.add(pool.shl(high, pool.bit_length(low)), low)
-}
-
+// Returns two numbers with an even `run_count`, whose runs have up to `longest` bits each.
 fn striped_pair(edit pool: Pool, run_count: Size, longest: Size) -> (Giant, Giant) {
   var rng = random.new(1)
-  a = striped(edit pool, edit rng, run_count, longest)
+  a = striped(edit pool, edit rng, run_count / 2, least: giant.of(0), spread: longest)
   pool.keep_only([a])
-  b = striped(edit pool, edit rng, run_count, longest)
+  b = striped(edit pool, edit rng, run_count / 2, least: giant.of(0), spread: longest)
   pool.keep_only([a, b])
   (a, b)
 }
@@ -88,13 +76,6 @@ fn time_product(title: Str, run_count: Size, longest: Size) {
   verify(pool.from_big(timed("the same by big.Integer", () => x.mul(y))) == product)
 }
 
-// Each level is 3 * 2^below - 5, so there's something to carry at all of them.
-fn ragged_tower(edit pool: Pool, height: Size, top: Int) -> Giant {
-  var n = giant.of(top)
-  for _ in 0..height { n = pool.sub(pool.shl(giant.of(3), n), giant.of(5)) }
-  n
-}
-
 fn time_towers(height: Size) {
   Console.print("towers {height.with_commas()} high, which differ at every level")
   var pool = Pool(max_nodes)
@@ -108,18 +89,17 @@ fn time_towers(height: Size) {
   _ = timed("text", () => pool.text(a))
 }
 
-// These numbers have many giant runs, whose lengths have many too.
 fn time_sequences(steps: Size) {
   Console.print("{steps} steps")
-  var pool = Pool(max_nodes), n = giant.of(3), total = giant.of(0)
+  var pool = Pool(max_nodes), n = sequence_start, total = giant.of(0)
   timed("n -> n * 2^n", () => {
-    for _ in 0..steps {
-      n = pool.shl(n, n)
+    for step in 1..=steps {
+      n = Sequence.times_power.next(edit pool, n, step)
       pool.keep_only([n])
     }
   })
 
   timed("adding up towers", () => {
-    for height in 1..=steps { total = pool.add(total, pool.tower(height)) }
+    for step in 1..=steps { total = Sequence.plus_tower.next(edit pool, total, step) }
   })
 }

@@ -5,6 +5,7 @@ import big
 import giant { Giant, Pool }
 import random
 import ./by_hand
+import ./shapes { Sequence, ragged_tower, sequence_start, stacked, striped }
 import ./timing { expect_within, timed }
 
 const max_nodes = 100_000_000
@@ -29,25 +30,11 @@ fn expect_linear<E>(name: Str, size: Size, time: fn(Size) -> Duration fails E) f
   expect_within(name, times: 200, () => (time(size), time(32 * size)))
 }
 
-// Returns a number with `count` runs of ones and as many of zeros, each a bit longer than `least`.
-// allow(may-not-terminate): each call gets about half of the runs.
-fn striped(edit pool: Pool, edit rng: random.Rng, count: Size, least: Giant) -> Giant {
-  if count == 1 {
-    ones = pool.add(least, giant.of(1 + rng.below(1 << 30)))
-    zeros = pool.add(least, giant.of(1 + rng.below(1 << 30)))
-    return pool.shl(pool.sub(pool.power_of_two(ones), giant.of(1)), zeros)
-  }
-
-  low = striped(edit pool, edit rng, count / 2, least)
-  high = striped(edit pool, edit rng, count - count / 2, least)
-  pool.add(pool.shl(high, pool.bit_length(low)), low)
-}
-
 fn add_wide_tops(height: Size, size: Size) -> Duration {
   var pool = Pool(max_nodes), rng = random.new(1)
   least = pool.tower(6)
-  a = pool.tower(height, top: striped(edit pool, edit rng, size, least))
-  b = pool.tower(height, top: striped(edit pool, edit rng, size, least))
+  a = pool.tower(height, top: striped(edit pool, edit rng, size, least, spread: 1 << 30))
+  b = pool.tower(height, top: striped(edit pool, edit rng, size, least, spread: 1 << 30))
   timed(() => _ = pool.add(a, b))
 }
 
@@ -86,19 +73,9 @@ fn check_tall_lengths() {
   )
 }
 
-// Each level is factor * 2^below + offset.
-fn ragged_tower(edit pool: Pool, height: Size, factor: Int, offset: Int) -> Giant {
-  var n = giant.of(100)
-  for _ in 0..height {
-    n = pool.add(pool.shl(giant.of(factor), n), giant.of(offset))
-  }
-
-  n
-}
-
 fn print_ragged_tower(height: Size, factor: Int, offset: Int) -> Duration {
   var pool = Pool(max_nodes)
-  n = ragged_tower(edit pool, height, factor, offset)
+  n = ragged_tower(edit pool, height, top: 100, factor, offset)
   timed(() => _ = pool.text(n))
 }
 
@@ -121,22 +98,12 @@ fn shift_right(take pool: Pool, n: Giant, count: Giant) -> Duration {
   timed(() => _ = pool.shr(n, count))
 }
 
-type Sequence = power_minus | power_plus | towers
-
-fn next(edit pool: Pool, sequence: Sequence, n: Giant, step: Size) -> Giant {
-  match sequence {
-    :power_minus => pool.sub(pool.power_of_two(n), n)
-    :power_plus => pool.add(pool.power_of_two(n), n)
-    :towers => pool.add(n, pool.tower(step))
-  }
-}
-
 // Adding 2^count has to find the same bit that a shift by `count` does, wherever that is.
 fn check_shifts() {
-  for sequence in Sequence.all {
-    var pool = Pool(max_nodes), n = giant.of(3), counts = List<Giant>()
+  for sequence in [Sequence.power_minus, :power_plus, :plus_tower] {
+    var pool = Pool(max_nodes), n = sequence_start, counts = List<Giant>()
     for step in 1..=300 {
-      n = next(edit pool, sequence, n, step)
+      n = sequence.next(edit pool, n, step)
       if step % 100 == 0 { counts.push(pool.sub(pool.bit_length(n), giant.of(64))) }
     }
 
@@ -266,7 +233,7 @@ fn check_reading() {
     for offset in -3..=3 {
       expect_linear("reading a tower of {factor}*2^below + {offset}", 50, height => {
         var pool = Pool(max_nodes)
-        n = ragged_tower(edit pool, height, factor, offset)
+        n = ragged_tower(edit pool, height, top: 100, factor, offset)
         read_afresh(pool.text(n))
       })
     }
@@ -279,44 +246,27 @@ fn save_and_load(pool: Pool, n: Giant) -> Duration {
 }
 
 // Returns a number with `count` giant runs, whose lengths are different powers of two.
-// allow(may-not-terminate): each call gets about half of the runs.
-fn unrelated_runs(edit pool: Pool, first: Int, count: Size) -> Giant {
-  if count == 1 { return pool.tower(2, top: giant.of(100 + 2 * first)) }
-
-  half = count / 2
-  low = unrelated_runs(edit pool, first, half)
-  high = unrelated_runs(edit pool, first + half, count - half)
-  pool.add(pool.shl(high, pool.bit_length(low)), low)
+fn unrelated_runs(edit pool: Pool, count: Size) -> Giant {
+  stacked(edit pool, List.filled_by(count, at => pool.tower(2, top: giant.of(100 + 2 * at))))
 }
 
-type Nested = times_power | times_power_less_one | power_plus | power_minus
-
 // Returns how long the steps took, and how long their result took to save and load.
-fn compute_and_load(nested: Nested) -> (Duration, Duration) {
-  var pool = Pool(max_nodes), n = giant.of(3)
-  took = timed(() => {
-    for _ in 0..(if nested == :times_power_less_one { 100 } else { 400 }) {
-      n = match nested {
-        :times_power => pool.shl(n, n)
-        :times_power_less_one => pool.sub(pool.shl(n, n), giant.of(1))
-        :power_plus => pool.add(pool.power_of_two(n), n)
-        :power_minus => pool.sub(pool.power_of_two(n), n)
-      }
-    }
-  })
-
+fn compute_and_load(sequence: Sequence) -> (Duration, Duration) {
+  var pool = Pool(max_nodes), n = giant.of(0)
+  steps = if sequence == :times_power_less_one { 100 } else { 400 }
+  took = timed(() => n = sequence.after(edit pool, steps))
   (took, save_and_load(pool, n))
 }
 
 // Each of these is slow to load if its widths are added up in the order that suits another.
 fn check_loading() {
-  for nested in Nested.all {
-    expect_within("loading {nested}", times: 15, () => compute_and_load(nested))
+  for sequence in [Sequence.times_power, :times_power_less_one, :power_plus, :power_minus] {
+    expect_within("loading {sequence}", times: 15, () => compute_and_load(sequence))
   }
 
   expect_linear("loading unrelated runs", 500, count => {
     var pool = Pool(max_nodes)
-    n = unrelated_runs(edit pool, 0, count)
+    n = unrelated_runs(edit pool, count)
     save_and_load(pool, n)
   })
 
@@ -324,7 +274,7 @@ fn check_loading() {
     for offset in -3..=3 {
       expect_linear("loading a tower of {factor}*2^below + {offset}", 100, height => {
         var pool = Pool(max_nodes)
-        n = ragged_tower(edit pool, height, factor, offset)
+        n = ragged_tower(edit pool, height, top: 100, factor, offset)
         save_and_load(pool, n)
       })
     }

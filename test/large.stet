@@ -2,6 +2,7 @@
 
 import big
 import giant { Giant, Pool }
+import ./shapes { Sequence, ragged_tower, sequence_start }
 
 fn main() {
   check_tall()
@@ -63,11 +64,7 @@ fn make(edit pool: Pool, large: Large) -> Giant {
   match large {
     :dense => pool.from_big(big.Integer.from_int(3).pow(1_000_000))
     :tower => pool.sub(pool.tower(100_000), one)
-    :ragged_tower => {
-      var n = giant.of(3)
-      for _ in 0..100_000 { n = pool.sub(pool.shl(giant.of(7), n), one) }
-      n
-    }
+    :ragged_tower => ragged_tower(edit pool, 100_000, top: 3, factor: 7, offset: -1)
   }
 }
 
@@ -101,21 +98,18 @@ fn check_loading_back() {
   }
 }
 
-fn times_own_power(edit pool: Pool) -> Giant {
-  var n = giant.of(3)
-  for _ in 0..400 { n = pool.shl(n, n) }
-  n
-}
-
 fn check_unprintable() {
   var pool = Pool(max_nodes: 1_000_000), fresh = Pool(max_nodes: 10_000_000)
-  x = times_own_power(edit pool)
+  x = Sequence.times_power.after(edit pool, 400)
   saved = pool.save([x, x.neg(), giant.of(0), x])
   if saved.size > 12_846_900 { panic("the saved text is too long") }
 
   [first, second, zero, last] = fresh.load(saved) else panic("four numbers were saved")
   if fresh.node_count() != 321_166 { panic("loading left {fresh.node_count()} nodes") }
-  if first != times_own_power(edit fresh) or last != first { panic("x was loaded as another") }
+  if first != Sequence.times_power.after(edit fresh, 400) or last != first {
+    panic("x was loaded as another")
+  }
+
   if zero != giant.of(0) or fresh.add(first, second) != zero { panic("-x or 0 was misloaded") }
 
   var small = Pool(max_nodes: 1000)
@@ -128,9 +122,9 @@ fn check_unprintable() {
 }
 
 fn check_doubling() {
-  var pool = Pool(max_nodes: 1000), n = giant.of(3), steps = 0
+  var pool = Pool(max_nodes: 1000), n = sequence_start, steps = 0
   while steps < 400 {
-    n = pool.shl(n, n) catch _ {
+    n = Sequence.times_power.next(edit pool, n, steps + 1) catch _ {
       pool.set_max_nodes(2 * pool.max_nodes())
       continue
     }
@@ -142,6 +136,6 @@ fn check_doubling() {
   if pool.node_count() != 321_166 { panic("doubling the budget left {pool.node_count()} nodes") }
 
   var roomy = Pool(max_nodes: 10_000_000)
-  expected = times_own_power(edit roomy)
+  expected = Sequence.times_power.after(edit roomy, 400)
   if pool.save([n]) != roomy.save([expected]) { panic("doubling the budget changed the answer") }
 }

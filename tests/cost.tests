@@ -3,24 +3,17 @@
 
 import giant { Giant, OverBudget, Pool }
 import random
+import /test/shapes { Sequence, ragged_tower, sequence_start, stacked }
 
 const steps = 100
 
-type Recurrence = times_power | power_plus | power_minus
-
-fn next(edit pool: Pool, recurrence: Recurrence, n: Giant) -> Giant {
-  match recurrence {
-    :times_power => pool.shl(n, n)
-    :power_plus => pool.add(pool.power_of_two(n), n)
-    :power_minus => pool.sub(pool.power_of_two(n), n)
-  }
-}
+const sequences: List<Sequence> = [:times_power, :power_plus, :power_minus]
 
 // Returns the last two numbers of a sequence, which take about 2 * steps^2 nodes.
-fn last_two(edit pool: Pool, recurrence: Recurrence) -> (Giant, Giant) {
-  var n = giant.of(3), previous = n
-  for _ in 0..steps {
-    previous = replace(edit n, next(edit pool, recurrence, n))
+fn last_two(edit pool: Pool, sequence: Sequence) -> (Giant, Giant) {
+  var n = sequence_start, previous = n
+  for step in 1..=steps {
+    previous = replace(edit n, sequence.next(edit pool, n, step))
     pool.keep_only([n, previous])
   }
 
@@ -29,21 +22,21 @@ fn last_two(edit pool: Pool, recurrence: Recurrence) -> (Giant, Giant) {
 
 test "a step such as n -> n * 2^n takes a few scratch nodes for each step before it" {
   var pool = Pool(max_nodes: 2 * steps * steps + 40 * steps)
-  expect last_two(edit pool, each(Recurrence.all)) succeeds
+  expect last_two(edit pool, each(sequences)) succeeds
 }
 
 test "undoing such a step takes nodes in proportion to the number's own" {
-  recurrence = each(Recurrence.all)
+  sequence = each(sequences)
   var pool = Pool(max_nodes: 20 * steps * steps)
-  (previous, n) = last_two(edit pool, recurrence)
+  (previous, n) = last_two(edit pool, sequence)
   power = pool.power_of_two(previous)
-  undone = if recurrence == :times_power { pool.shr(n, previous) } else { pool.sub(n, power).abs() }
+  undone = if sequence == :times_power { pool.shr(n, previous) } else { pool.sub(n, power).abs() }
   expect undone == previous
 }
 
 test "such a number loads in twice its own nodes" {
   var pool = Pool(max_nodes: 20 * steps * steps)
-  (_, n) = last_two(edit pool, each(Recurrence.all))
+  (_, n) = last_two(edit pool, each(sequences))
   pool.keep_only([n])
 
   var tight = Pool(max_nodes: 2 * pool.node_count())
@@ -80,22 +73,13 @@ test "towers are added up and taken away in any order, with nodes in proportion 
   expect total == giant.of(0)
 }
 
-// Each level is factor * 2^(below + lift) + offset.
-fn build_tower(edit pool: Pool, factor: Int, lift: Int, offset: Int) {
-  var n = giant.of(100)
-  for _ in 0..2 * steps {
-    power = pool.shl(giant.of(factor), pool.add(n, giant.of(lift)))
-    n = pool.add(power, giant.of(offset))
-  }
-}
-
 test "a new level of a tower takes no scratch nodes for the levels below it" {
   (factor, lift, offset) = (each(1, 3, 7), each(-3..=3), each(-4..=5))
   var roomy = Pool(max_nodes: 1_000_000)
-  build_tower(edit roomy, factor, lift, offset)
+  _ = ragged_tower(edit roomy, 2 * steps, top: 100, factor, offset, lift)
 
   var pool = Pool(max_nodes: roomy.node_count() + steps)
-  expect build_tower(edit pool, factor, lift, offset) succeeds
+  expect ragged_tower(edit pool, 2 * steps, top: 100, factor, offset, lift) succeeds
 }
 
 // How the exponents of a sum's terms go up.
@@ -136,11 +120,7 @@ test "a flat sum takes nodes in proportion to its terms', whichever of them canc
 
 // Returns a number with a one at the top of each gap, from the lowest.
 fn with_gaps(edit pool: Pool, gaps: [Giant]) -> Giant {
-  if gaps is [gap] { return pool.power_of_two(pool.sub(gap, giant.of(1))) }
-
-  low = with_gaps(edit pool, gaps[..gaps.size / 2])
-  high = with_gaps(edit pool, gaps[gaps.size / 2..])
-  pool.add(pool.shl(high, pool.bit_length(low)), low)
+  stacked(edit pool, gaps.map(gap => pool.power_of_two(pool.sub(gap, giant.of(1)))))
 }
 
 // Expects that an operation gives `answer`, in so many times the nodes of that and its operands.

@@ -4,6 +4,7 @@ import giant { Giant, Pool }
 import random
 import ./expressions
 import ./plain { Sum }
+import /test/shapes { ragged_tower }
 
 // One value, as the package has it and as the model does.
 data Both { real: Giant, model: Sum }
@@ -166,13 +167,6 @@ test "short runs under a giant one take no scratch numbers each" {
 
   total = pool.add(pool.tower(7), stripes)
   expect pool.shr(total, pool.tower(6)) == giant.of(1)
-}
-
-// Each level is 3 * 2^below - 5, so there's something to carry at all of them.
-fn ragged_tower(edit pool: Pool, height: Size, top: Int) -> Giant {
-  var n = giant.of(top)
-  for _ in 0..height { n = pool.sub(pool.shl(giant.of(3), n), giant.of(5)) }
-  n
 }
 
 test "sums and products of tall towers take nodes in proportion to their height" {
