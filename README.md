@@ -142,7 +142,7 @@ These are from bench/main.stet, on one core.
 
 400 steps of n -> n * 2^n take 0.04 s, and adding up the towers of height 1 to 400 takes 0.05 s.
 
-These are shapes from test/cheap.stet. The room includes the operands and the answer.
+These are shapes from test/time_limits.stet. The room includes the operands and the answer.
 
 | Operation | Time | Room, in nodes |
 |-|-|-|
@@ -234,11 +234,11 @@ decimals, and `crc` for the checksum.
 - That no text panics `read` or `load`. Parentheses are tried a million deep.
 - That a sum's tables and a product's limbs count against the budget, that an operation leaves only
   its result behind, and that `keep_only` frees all that its list doesn't need.
-- That numbers with few runs are cheap. That's tried on the shapes in tests/cost.tests,
-  tests/towers.tests and test/cheap.stet, under budgets that are too tight for a slow method.
-  test/growth.stet times the work that takes no nodes, reading, loading and changing the budget.
-- That a power is about as quick as squaring by hand, in test/growth.stet, and that a larger budget
-  doesn't make a product much slower or larger, in test/budgets.stet.
+- That numbers with few runs are cheap. That's tried on the shapes in tests/room.tests,
+  tests/towers.tests and test/time_limits.stet, under budgets that are too tight for a slow method.
+  test/time_growth.stet times the work that takes no nodes, reading and loading.
+- That a power is about as quick as squaring by hand, in test/time_ratios.stet, and that a larger budget
+  doesn't make a product much slower or larger, in test/roomy_products.stet.
 
 ## What's checked at run time
 A number from another pool is refused unless its slot, its serial and a 64-bit hash of its value all

@@ -1,11 +1,10 @@
 // Checks that the built package's time grows about as fast as its input does. This is for work that
-// takes no nodes, which the tight budgets in tests/cost.tests can't see.
+// takes no nodes, which the tight budgets in tests/room.tests can't see.
 
 import big
 import giant { Giant, Pool }
 import random
-import ./by_hand
-import ./shapes { Sequence, ragged_tower, sequence_start, stacked, striped }
+import ./shapes { ragged_tower, stacked, striped }
 import ./timing { expect_within, timed }
 
 const max_nodes = 100_000_000
@@ -14,14 +13,11 @@ fn main() {
   check_wide_tops()
   check_tall_lengths()
   check_ragged_towers()
-  check_shifts()
   check_repeated_lengths()
   check_products()
   check_series()
-  check_powers()
   check_reading()
   check_loading()
-  check_changing_budget()
 }
 
 // A quadratic method takes 1,000 times as long on 32 times the input. What's allowed leaves room
@@ -38,7 +34,7 @@ fn add_wide_tops(height: Size, size: Size) -> Duration {
   timed(() => _ = pool.add(a, b))
 }
 
-// A wide number costs the same at whatever level of a tower it is.
+// A wide number costs in proportion to its runs, and the same at whatever level of a tower it is.
 fn check_wide_tops() {
   expect_linear("a sum of towers with wide tops", 100, size => add_wide_tops(64, size))
   for height in 2..=130 {
@@ -89,34 +85,6 @@ fn check_ragged_towers() {
   }
 }
 
-// Each works on a copy of the pool, so that it can't use what the other has left there.
-fn add_power(take pool: Pool, n: Giant, exponent: Giant) -> Duration {
-  timed(() => _ = pool.add(n, pool.power_of_two(exponent)))
-}
-
-fn shift_right(take pool: Pool, n: Giant, count: Giant) -> Duration {
-  timed(() => _ = pool.shr(n, count))
-}
-
-// Adding 2^count has to find the same bit that a shift by `count` does, wherever that is.
-fn check_shifts() {
-  for sequence in [Sequence.power_minus, :power_plus, :plus_tower] {
-    var pool = Pool(max_nodes), n = sequence_start, counts = List<Giant>()
-    for step in 1..=300 {
-      n = sequence.next(edit pool, n, step)
-      if step % 100 == 0 { counts.push(pool.sub(pool.bit_length(n), giant.of(64))) }
-    }
-
-    for count in counts {
-      for signed in [n, n.neg()] {
-        expect_within("a shift of {sequence}", times: 6, () => {
-          (add_power(pool, signed, count), shift_right(pool, signed, count))
-        })
-      }
-    }
-  }
-}
-
 // The number has `size` gaps that are all the same length, which has about as many runs.
 fn get_top_bit(size: Size) -> Duration {
   var pool = Pool(max_nodes), n = pool.read("2^3^{size}"), gaps = 1
@@ -126,7 +94,7 @@ fn get_top_bit(size: Size) -> Duration {
   }
 
   top = pool.sub(pool.bit_length(n), giant.of(1))
-  shift_right(pool, n, top)
+  timed(() => _ = pool.shr(n, top))
 }
 
 // A length that's stored once is paid for about once, however often it's used.
@@ -177,41 +145,6 @@ fn check_series() {
   }
 }
 
-fn time_power(base: Str, exponent: Size) -> Duration {
-  var pool = Pool(max_nodes)
-  n = pool.read(base)
-  timed(() => _ = pool.pow(n, giant.of(exponent)))
-}
-
-fn time_by_hand(base: Str, exponent: Size) -> Duration {
-  var pool = Pool(max_nodes)
-  n = pool.read(base)
-  timed(() => _ = by_hand.power(edit pool, n, exponent))
-}
-
-// A power takes about as long as squaring and multiplying by hand, or less. Each base is a sum of
-// terms that are evenly spaced or scattered, and its exponent is just large enough to time.
-fn check_powers() {
-  var rng = random.new(1)
-  for gap_bits in 2..=24 by 2 {
-    for terms in [2, 3, 12] {
-      for scatter in [1, 1 << gap_bits] {
-        base = List
-          .filled_by(terms, at => {
-            "({2 * rng.below(4) - 3})*2^{(at << gap_bits) + rng.below(scatter)}"
-          })
-          .join("+")
-
-        var exponent = 2
-        while time_by_hand(base, exponent) < 10ms { exponent += exponent / 2 }
-        expect_within("({base})^{exponent}", times: 3, () => {
-          (time_by_hand(base, exponent), time_power(base, exponent))
-        })
-      }
-    }
-  }
-}
-
 fn read_afresh(text: Str) -> Duration {
   var pool = Pool(max_nodes)
   timed(() => _ = pool.read(text))
@@ -250,20 +183,8 @@ fn unrelated_runs(edit pool: Pool, count: Size) -> Giant {
   stacked(edit pool, List.filled_by(count, at => pool.tower(2, top: giant.of(100 + 2 * at))))
 }
 
-// Returns how long the steps took, and how long their result took to save and load.
-fn compute_and_load(sequence: Sequence) -> (Duration, Duration) {
-  var pool = Pool(max_nodes), n = giant.of(0)
-  steps = if sequence == :times_power_less_one { 100 } else { 400 }
-  took = timed(() => n = sequence.after(edit pool, steps))
-  (took, save_and_load(pool, n))
-}
-
-// Each of these is slow to load if its widths are added up in the order that suits another.
+// Each of these is slow to load if its widths are added up in the order that suits the other.
 fn check_loading() {
-  for sequence in [Sequence.times_power, :times_power_less_one, :power_plus, :power_minus] {
-    expect_within("loading {sequence}", times: 15, () => compute_and_load(sequence))
-  }
-
   expect_linear("loading unrelated runs", 500, count => {
     var pool = Pool(max_nodes)
     n = unrelated_runs(edit pool, count)
@@ -279,19 +200,4 @@ fn check_loading() {
       })
     }
   }
-}
-
-// If a change went through the pool's nodes, these would take far longer than making them did.
-fn check_changing_budget() {
-  expect_within("changing a budget 10,000 times", times: 1, () => {
-    var pool = Pool(max_nodes)
-    filling = timed(() => _ = pool.tower(100_000))
-    changing = timed(() => {
-      for at in 0..10_000 {
-        pool.set_max_nodes(if at % 2 == 0 { 1 << 56 } else { max_nodes })
-      }
-    })
-
-    (filling, changing)
-  })
 }

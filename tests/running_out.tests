@@ -1,3 +1,5 @@
+// What happens when an operation runs out of nodes, and what it leaves behind.
+
 import big
 import giant { Damaged, Giant, OverBudget, Pool }
 
