@@ -76,3 +76,12 @@ test "a power doesn't keep the lower ones that led to it" {
   var pool = Pool(max_nodes: 6 * roomy.node_count())
   expect pool.pow(plus(edit pool, pool.tower(6), 1), giant.of(100)) succeeds
 }
+
+test "many short runs on both sides of a giant one have one square, however it's worked out" {
+  var pool = Pool(max_nodes: 1_000_000)
+  a = pool.read("3^2000*2^2^100+5^1000")
+  square = pool.mul(a, a)
+  expect pool.run_lengths(square).size == 8223
+  expect pool.pow(a, giant.of(2)) == square
+  expect pool.read("3^4000*2^2^101+2*3^2000*5^1000*2^2^100+5^2000") == square
+}

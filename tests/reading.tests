@@ -99,3 +99,12 @@ test "the parts of an expression that are done with take no room" {
   text = List.filled_by(200, at => "(3^{300 + at} + 1 - 3^{300 + at})").join(" + ")
   expect pool.read(text) == giant.of(200)
 }
+
+test "a product with a giant power of two is the same on either side, and with any signs" {
+  var pool = Pool(max_nodes: 1_000_000)
+  n = pool.read("5*2^2^100")
+  expect pool.read("2^2^100*5") == n and pool.read("(-5)*(-2^2^100)") == n
+  expect pool.text(n) == "5*2^2^100"
+  expect pool.read("0*2^2^100") == giant.of(0)
+  expect pool.text(pool.read("2^2^100*2^2^100")) == "2^2^101"
+}

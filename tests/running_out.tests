@@ -161,3 +161,17 @@ test "a product's limbs have to fit in the room that's left" {
   _ = pool.from_big(power.sub_int(2))
   expect pool.mul(a, b) fails OverBudget { .. }
 }
+
+test "a full pool can measure, compare and convert its numbers" {
+  var pool = Pool(max_nodes: 1_000_000)
+  n = pool.read("2^2^100")
+  _ = pool.read("3^100")
+  pool.keep_only([n.neg(), n.neg()])
+  expect pool.has(n) and pool.node_count() == 7
+
+  pool.set_max_nodes(7)
+  bits = pool.bit_length(n)
+  expect pool.compare(bits, n) == -1
+  expect pool.to_big(bits, max_bits: 101) == big.Integer.from_int(1).shl(100).add_int(1)
+  expect pool.to_big(bits, max_bits: 100) is none
+}

@@ -209,3 +209,15 @@ test "a list that doesn't fit is over budget, and costs nothing" {
   expect pool.load(text) fails OverBudget { max_nodes: 100 }
   expect pool.node_count() == used and pool.tower(7) == kept
 }
+
+test "loading a number that was freed doesn't bring the freed one back" {
+  var pool = Pool(max_nodes: 1_000_000)
+  n = pool.read("2^2^100")
+  text = pool.save([n])
+  expect text == "giant1[100,1;#0,1;#1=f4a0057a]"
+
+  pool.keep_only([])
+  loaded = pool.load(text)[0]
+  expect pool.has(loaded) and pool.text(loaded) == "2^2^100"
+  expect not pool.has(n)
+}

@@ -194,3 +194,11 @@ test "a number whose lengths share their parts is cheap" {
   expect pool.add(pool.sub(newer, older), older) == newer
   expect pool.text(newer, max_size: 10_000) fails giant.TooLong { max_size: 10_000 }
 }
+
+test "a shift by a negative giant count goes the other way, and rounds down" {
+  var pool = Pool(max_nodes: 1_000_000)
+  count = pool.read("-2^100")
+  (text, shifted) = each(("-2^2^100 - 1", -2), ("-2^2^100", -1), ("2^2^100 + 1", 1))
+  expect pool.shl(pool.read(text), count) == giant.of(shifted)
+  expect pool.text(pool.shr(giant.of(3), count)) == "3*2^2^100"
+}
