@@ -9,10 +9,44 @@ import ./timing { expect_within, timed }
 const max_nodes = 100_000_000
 
 fn main() {
+  check_running_totals()
   check_shifts()
   check_powers()
   check_loading()
   check_changing_budget()
+}
+
+// Adds `term` to a running total, with each of `count` numbers from `first` in the place of its i.
+// Returns how long that took, and how many runs the total has.
+fn running_total(term: Str, first: Int, count: Size) -> (Duration, Size) {
+  var pool = Pool(max_nodes: 1_000_000), total = giant.of(0)
+  terms = List.filled_by(count, at => term.replace("i", "{first + at}"))
+  took = timed(() => {
+    for text in terms {
+      total = pool.add(total, pool.read(text))
+      pool.keep_only([total])
+    }
+  })
+
+  if total != pool.read(terms.join("+")) { panic("a running total of {term} is wrong") }
+  (took, pool.run_lengths(total).size)
+}
+
+// A term above the total crosses all its runs at once, whether or not the lowest of them is giant.
+fn check_running_totals() {
+  power = "2^(i*2^100)"
+  expect_within("a running total from 2^2^100", times: 3, () => {
+    (usual, runs_from_one) = running_total(power, first: 0, count: 8000)
+    (took, runs) = running_total(power, first: 1, count: 8000)
+    if runs != 16_000 or runs_from_one != 15_999 { panic("a running total has the wrong runs") }
+    (usual, took)
+  })
+
+  for term in ["(-3)*{power}", "{power} - 2^2^100", "{power} + 2^(5*2^100 + 7)", "2^(i*2^62)"] {
+    expect_within("a running total of {term}", times: 3, () => {
+      (running_total(power, first: 0, count: 4000).0, running_total(term, first: 1, count: 4000).0)
+    })
+  }
 }
 
 // Each works on a copy of the pool, so that it can't use what the other has left there.

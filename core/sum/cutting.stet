@@ -2,6 +2,8 @@
 
 part of sum
 
+import hint
+
 // Takes as many of a stored number's lowest runs off `bits` as fit. Returns their count, and the
 // bits that are left.
 pub fn runs_within(edit store: Store, n: Natural, bits: Natural) -> (Size, Natural) {
@@ -21,6 +23,64 @@ pub fn runs_within(edit store: Store, n: Natural, bits: Natural) -> (Size, Natur
   } catch Postponed(_) {
     panic("the outermost caller waits for every problem")
   }
+}
+
+// One of a stored number's edges.
+data Edge { number: Natural, at: Size }
+
+// Does what `cut_runs` does, for a length that's known to end at `end`. If that's above the top of
+// `n`, all its runs fit, and none of them has to be added up.
+fn Adder.cut_runs_below(
+  edit self,
+  edit store: Store,
+  end: Edge,
+  n: Natural,
+  from: Size,
+  edit left: Span,
+) -> Size {
+  spec value = (old store).value(n)
+  spec goal = position_of((old store).value(end.number), end.at)
+
+  proved require @is_right(store.values) and value >= 0 and from <= lengths_of(value).size
+  proved require store.holds(end.number) and end.at <= lengths_of(store.value(end.number)).size
+  proved require left.measures(store, goal - position_of(value, from))
+  claim @is_right(store.values) and store.follows(old store, succeeds)
+  claim if succeeds {
+    from <= result and left.measures(store, goal - position_of(value, result))
+  }
+
+  // Inlined, this slows down the main loop of a sum.
+  hint.no_inline()
+
+  top = Span { base: store.width(n) }
+  if is_worth_finding(store, end, store.runs_of(n)[from..])
+      and @is_less(edit store, top.base, store.width(end.number)) {
+    position = @position(edit store, end.number, end.at)
+    if not @is_shorter(edit store, position, top) {
+      proof no_runs_or_all(value)
+      left = @combine(edit store, :subtract, position, top)
+      return store.runs_of(n).size
+    }
+  }
+
+  @cut_runs(edit store, n, from, edit left)
+}
+
+// Finding an edge can take a step for each of its number's runs, so only the highest few are tried.
+const max_runs_above = 12
+
+// Says whether an edge's position is far quicker to find than the total of `lengths`.
+fn is_worth_finding(store: Store, edge: Edge, lengths: [Natural]) -> Bool {
+  run_count = store.runs_of(edge.number).size
+  if run_count - edge.at > max_runs_above { return false }
+
+  var giant_runs = 0
+  for length in lengths {
+    giant_runs += Int(is_giant(length))
+    if giant_runs > steps_per_run * run_count { return true }
+  }
+
+  false
 }
 
 // Where runs differ greatly in length, this many cuts are usually enough.

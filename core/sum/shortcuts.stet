@@ -58,7 +58,8 @@ fn Adder.cross_covered(
   if long.left.is_short() or other.runs.remaining() < min_covered_runs { return }
 
   passed = other.passed(store)
-  reached = @cut_runs(edit store, other.number, passed, edit long.left)
+  end = Edge { number: long.number, at: long.passed(store) }
+  reached = @cut_runs_below(edit store, end, other.number, passed, edit long.left)
   if reached == passed { return }
   @cross_runs(edit store, edit out, edit other.runs, reached - passed, long.digit, is_a_long)
   out.wider = other.number
