@@ -12,7 +12,7 @@ import ./core/binary
 import ./core/exact { magnitude_of, product_fits, shift_fits, shifted, sum_fits, tower_of }
 import ./core/listing { Signed }
 import ./core/loading
-import ./core/natural { Natural, max_word, one, word, zero }
+import ./core/natural { Natural, max_word, word, zero }
 import ./core/order
 import ./core/powers
 import ./core/printing
@@ -26,6 +26,7 @@ import ./core/spelling { lengths_of, width_of }
 import ./core/store { Stamp, Store, one_form }
 import ./core/sum
 import ./core/syntax
+import ./core/twos
 
 pub type BudgetTooSmall = store.BudgetTooSmall
 pub type Damaged = saving.Damaged
@@ -337,7 +338,7 @@ pub fn Pool.pow(edit self, base: Giant, exponent: Giant) -> Giant fails OverBudg
   x = @magnitude(base)
   count = @magnitude(exponent)
   proof powers.odd_powers_keep_the_sign(magnitude_of(first), second)
-  is_odd = shift.drops_ones(@store, count, one)
+  is_odd = twos.is_odd(@store, count)
   @make(base.is_negative and is_odd, (edit store) => powers.raise(edit store, x, count))
 }
 

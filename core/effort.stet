@@ -3,20 +3,14 @@
 
 import ./natural { Natural }
 import ./store { Store }
-import ./words
 
 // All that the estimates know of a factor. A giant width counts as more limbs than any budget has.
 pub data Shape { runs: Size, long_runs: Size, limbs: i128 }
 
 pub fn Shape.new(store: Store, n: Natural) -> Shape {
-  if n.is_word() {
-    return Shape { runs: words.run_count(n.bits), long_runs: 0, limbs: 1 }
-  }
-
-  lengths = store.runs_of(n)
   Shape {
-    runs: lengths.size,
-    long_runs: lengths.count(is_long),
+    runs: store.run_count(n),
+    long_runs: if n.is_word() { 0 } else { store.runs_of(n).count(is_long) },
     limbs: limbs_in(store.width(n).bits),
   }
 }

@@ -3,9 +3,9 @@
 import ./effort { Shape }
 import ./natural { Natural, max_word, one, zero }
 import ./product
-import ./runs { Runs }
 import ./shift
 import ./store { OverBudget, Store }
+import ./twos
 
 pub fn raise(edit store: Store, base: Natural, exponent: Natural) -> Natural {
   spec value = (old store).value(base)
@@ -21,21 +21,19 @@ pub fn raise(edit store: Store, base: Natural, exponent: Natural) -> Natural {
   if exponent == zero { return one }
   if exponent == one or base == zero or base == one { return base }
 
-  var runs = Runs(store, base)
-  twos = if runs.next_is_ones() { zero } else { runs.next(store) }
-  spec odd = value / pow2(store.value(twos))
-  proof shift.lowest_one_decides(value, runs.passed(), store.value(twos))
-  proof twos_move_the_power(odd, store.value(twos), count)
-  odd_power = if runs.remaining() == 1 and runs.next(store) == one {
+  zeros = twos.count(store, base)
+  spec odd = value / pow2(store.value(zeros))
+  proof twos_move_the_power(odd, store.value(zeros), count)
+  odd_power = if twos.is_power(store, base) {
     one
   } else if exponent.bits < max_word {
-    by_products(edit store, shift.right(edit store, base, twos), Int(exponent.bits))
+    by_products(edit store, shift.right(edit store, base, zeros), Int(exponent.bits))
   } else {
     fail OverBudget { max_nodes: store.max_nodes }
   }
 
-  count_of_twos = if twos == one { exponent } else { product.multiply(edit store, twos, exponent) }
-  shift.left(edit store, odd_power, count_of_twos)
+  all_zeros = if zeros == one { exponent } else { product.multiply(edit store, zeros, exponent) }
+  shift.left(edit store, odd_power, all_zeros)
 }
 
 // Goes through the exponent's leading bits, one more each time, and keeps only the latest power.
@@ -114,14 +112,14 @@ proof fn powers_of_one(count: Int) {
   if count > 0 { powers_of_one(count - 1) }
 }
 
-proof fn twos_move_the_power(odd: Int, twos: Int, count: Int) {
-  require twos >= 0, count >= 0
+proof fn twos_move_the_power(odd: Int, zeros: Int, count: Int) {
+  require zeros >= 0, count >= 0
   decreases count
-  claim (odd * pow2(twos)).power(count) == odd.power(count) * pow2(twos * count)
+  claim (odd * pow2(zeros)).power(count) == odd.power(count) * pow2(zeros * count)
 
   if count > 0 {
-    twos_move_the_power(odd, twos, count - 1)
-    pow2_of_sum(twos, twos * (count - 1))
+    twos_move_the_power(odd, zeros, count - 1)
+    pow2_of_sum(zeros, zeros * (count - 1))
   }
 }
 

@@ -4,10 +4,11 @@
 // are gathered into one with a coefficient.
 
 import ./binary
-import ./natural { Natural, max_word, one, word, zero }
+import ./natural { Natural, max_word, word, zero }
 import ./spelling { lengths_of, low_runs, width_of }
 import ./store { OverBudget, Store }
 import ./sum
+import ./twos
 
 // A number's text would be longer than `max_size` bytes.
 pub data TooLong { max_size: Size }
@@ -76,14 +77,14 @@ fn expression(store: Store, is_negative: Bool, n: Natural, max_size: Size) -> Te
     edit terms = open[open.size - 1]
     is_first = terms.passed == 0
     term = terms.next(edit scratch) else {
-      if open.size > 1 and not is_power_of_two(scratch, terms.number) { out.push(')') }
+      if open.size > 1 and needs_parentheses(scratch, terms.number) { out.push(')') }
       _ = open.pop()
       continue
     }
 
     write_term(edit out, term, is_first)
     if not term.exponent.is_word() {
-      if not is_power_of_two(scratch, term.exponent) { out.push('(') }
+      if needs_parentheses(scratch, term.exponent) { out.push('(') }
       open.push(Terms(term.exponent, is_negative: false))
     }
   }
@@ -91,9 +92,11 @@ fn expression(store: Store, is_negative: Bool, n: Natural, max_size: Size) -> Te
   out
 }
 
-// These need no parentheses as exponents, because ^ groups from the right.
-fn is_power_of_two(store: Store, n: Natural) -> Bool {
-  store.runs_of(n) is [_, ones] and ones == one
+// A power of two needs none as an exponent, because ^ groups from the right.
+fn needs_parentheses(store: Store, exponent: Natural) -> Bool {
+  proved require store.holds(exponent)
+
+  not twos.is_power(store, exponent)
 }
 
 // coefficient * 2^exponent

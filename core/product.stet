@@ -29,19 +29,13 @@ pub fn multiply(edit store: Store, a: Natural, b: Natural) -> Natural {
   if a == zero or b == zero { return zero }
   if a.is_word() and b.is_word() { return by_words(edit store, a.bits, b.bits) }
 
-  (n, multiplier) = if run_count(store, a) < run_count(store, b) { (b, a) } else { (a, b) }
+  (n, multiplier) = if store.run_count(a) < store.run_count(b) { (b, a) } else { (a, b) }
   if suits_binary(edit store, n, multiplier)
       and by_limbs(edit store, a, b, store.room() / 2) is some(product) {
     return product
   }
 
-  by_runs(edit store, n, multiplier, effort.limb_limit(run_count(store, a) + run_count(store, b)))
-}
-
-fn run_count(store: Store, n: Natural) -> Int {
-  proved require store.holds(n)
-
-  Runs(store, n).remaining()
+  by_runs(edit store, n, multiplier, effort.limb_limit(store.run_count(a) + store.run_count(b)))
 }
 
 // Says whether the whole product has few limbs for the runs that it would otherwise take. Partial
@@ -50,8 +44,8 @@ fn suits_binary(edit store: Store, n: Natural, multiplier: Natural) -> Bool {
   proved require store.holds(n) and store.holds(multiplier)
   claim store.follows(old store, succeeds)
 
-  n_runs = run_count(store, n)
-  multiplier_runs = run_count(store, multiplier)
+  n_runs = store.run_count(n)
+  multiplier_runs = store.run_count(multiplier)
   limbs = limbs_in(i128(store.width(n).bits) + store.width(multiplier).bits)
 
   // A limb takes about as long as a pair of runs that overlaps no other. It counts as a node, and
@@ -70,7 +64,7 @@ fn suits_binary(edit store: Store, n: Natural, multiplier: Natural) -> Bool {
   proof halves_have_places(place, store.values, store.values, blocks, block_count)
   tried =
     times_blocks(edit store, n, blocks[..block_count], effort.limb_limit(n_runs), proof_only(place))
-  has_enough = run_count(store, tried) >= enough_runs
+  has_enough = store.run_count(tried) >= enough_runs
   store.roll_back(start, kept: [])
   has_enough
 }
@@ -141,7 +135,7 @@ fn blocks_of(store: Store, multiplier: Natural) -> List<Block> {
   while runs.remaining() > 0 {
     invariant runs.passed() == max(place.after(blocks.size).first, 0)
 
-    zeros = if runs.next_is_ones() { zero } else { runs.next(store) }
+    zeros = runs.next_zeros(store)
     blocks.push(Block { zeros, ones: runs.next(store) })
   }
 
@@ -182,7 +176,7 @@ fn times_blocks(
 }
 
 fn next_step(store: Store, n: Natural, blocks: [Block], max_limbs: Int) -> effort.Step {
-  if n.is_word() or min(store.runs_of(n).size, 2 * blocks.size) < min_joined_runs { return :cut }
+  if n.is_word() or min(store.run_count(n), 2 * blocks.size) < min_joined_runs { return :cut }
   if is_one_block_repeated(blocks) { return :cut }
   effort.next_step(Shape(store, n), shape_of(blocks), min(max_limbs, store.room() / 2))
 }

@@ -113,8 +113,8 @@ fn Reader.finish_last(edit self, edit pool: Pool) {
 // number, whose sums are then forgotten, so each level of a tower would redo all those below.
 fn times(edit pool: Pool, a: Giant, b: Giant) -> Giant {
   is_stored = not b.is_negative and not b.magnitude.is_word()
-  if is_stored and pool.store.runs_of(b.magnitude) is [zeros, ones] and ones == one {
-    pool.shl(a, pool.signed(false, zeros))
+  if is_stored and twos.is_power(pool.store, pool.magnitude(b)) {
+    pool.shl(a, pool.signed(false, twos.count(pool.store, b.magnitude)))
   } else {
     pool.mul(a, b)
   }

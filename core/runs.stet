@@ -1,7 +1,7 @@
 // Reads a number's runs from the lowest up, whether it's a word or stored.
 
 import ./arena { Arena }
-import ./natural { Natural, word }
+import ./natural { Natural, word, zero }
 import ./spelling { Bits, lengths_of, low_runs, width_of }
 import ./store { Store, stored_form }
 import ./values { Values }
@@ -100,6 +100,14 @@ pub inline fn Runs.next(edit self, store: Store) -> Natural {
   proof spelling.one_more_run(@number.value, @passed())
   @at += 1
   if @bits == 0 { store.arena.runs[@at - 1] } else { word(u64(words.pop_run(edit @bits))) }
+}
+
+// Reads the next run if it's of zeros, and otherwise returns 0. Only an odd number's lowest run of
+// ones has no zeros below it.
+pub inline fn Runs.next_zeros(edit self, store: Store) -> Natural {
+  proved require @is_in(store)
+
+  if @next_is_ones() { zero } else { @next(store) }
 }
 
 // Returns how many of their next runs two stored numbers have in common.

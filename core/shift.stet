@@ -33,7 +33,7 @@ pub fn left(edit store: Store, n: Natural, count: Natural) -> Natural {
 
   from = store.drafts.size
   var runs = Runs(store, n)
-  zeros = if runs.next_is_ones() { zero } else { runs.next(store) }
+  zeros = runs.next_zeros(store)
   store.push(sum.add(edit store, zeros, count))
   prove store.drafted.lengths[from..] == [runs.done().width + bits]
   prove draft(store, from, runs) == Bits { width: runs.done().width + bits }
@@ -105,15 +105,16 @@ pub fn tower(edit store: Store, height: Size, top: Natural) -> Natural {
 }
 
 // Says whether any of the lowest `count` bits is a one.
-pub fn drops_ones(store: Store, n: Natural, count: Natural) -> Bool {
+fn drops_ones(store: Store, n: Natural, count: Natural) -> Bool {
   proved require store.holds(n) and store.holds(count)
   claim result == (store.value(n) % pow2(store.value(count)) != 0)
 
   if n == zero or count == zero { return false }
 
   var runs = Runs(store, n)
-  proof lowest_one_decides(store.value(n), Int(not runs.next_is_ones()), store.value(count))
-  runs.next_is_ones() or compare(store, runs.next(store), count) < 0
+  zeros = runs.next_zeros(store)
+  proof lowest_one_decides(store.value(n), runs.passed(), store.value(count))
+  compare(store, zeros, count) < 0
 }
 
 // Reads through the run that holds bit number `count`, and returns its length from that bit up.

@@ -100,6 +100,12 @@ pub fn Store.runs_of(self, n: Natural) -> [Natural] {
   @arena.runs[entry.start..entry.end]
 }
 
+pub fn Store.run_count(self, n: Natural) -> Size {
+  claim if @holds(n) { result == lengths_of(@value(n)).size }
+
+  if n.is_word() { words.run_count(n.bits) } else { @runs_of(n).size }
+}
+
 // Returns how many binary digits a number has.
 pub fn Store.width(self, n: Natural) -> Natural {
   claim if @holds(n) { @value(result) == width_of(@value(n)) }

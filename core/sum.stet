@@ -81,12 +81,6 @@ inline fn Problem.quick_answer(self, _store: Store) -> Natural? {
 
 fn Problem.is_flat(self, store: Store) -> Bool { is_flat(store, @a) and is_flat(store, @b) }
 
-fn Problem.run_count(self, store: Store) -> Int {
-  proved require @is_in(store.values)
-
-  Runs(store, @a).remaining() + Runs(store, @b).remaining()
-}
-
 fn Problem.flat_answer(self, edit store: Store) -> Natural {
   proved require @is_in(store.values)
 
@@ -206,7 +200,7 @@ fn Adder.solve(edit self, edit store: Store, goal: Problem) -> Natural {
 
     postponed = @postponed[earlier_count..].last()
     current = postponed else goal
-    run_count = if is_retry { current.run_count(store) } else { 0 }
+    run_count = if is_retry { store.run_count(current.a) + store.run_count(current.b) } else { 0 }
     if caller.depth == max_nesting or (is_retry and run_count >= caller.waits_below) {
       @postponed.insert(earlier_count, goal)
       fail Postponed {}
