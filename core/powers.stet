@@ -1,10 +1,10 @@
 // Raises a number to a power. Its factors of two only move the answer, so they're taken out first.
 
-import ./effort { Shape }
 import ./natural { Natural, max_word, one, zero }
 import ./product
 import ./shift
 import ./store { OverBudget, Store }
+import ./strategy { Shape }
 import ./twos
 
 pub fn raise(edit store: Store, base: Natural, exponent: Natural) -> Natural {
@@ -67,11 +67,8 @@ fn by_products(edit store: Store, base: Natural, exponent: Int) -> Natural {
   power
 }
 
-// The powers grow, so the products by the base that are left average this many times the next one.
-const growth = 3.0
-
-// Returns the square of `root`, which is base^count. Squaring can multiply each long run by all the
-// runs, so this multiplies by the base instead, for as long as finishing that way looks quicker.
+// Returns the square of `root`, which is base^count. It multiplies by the base instead, for as long
+// as finishing that way looks quicker.
 fn square(edit store: Store, base: Natural, root: Natural, count: Int) -> Natural {
   spec value = (old store).value(base)
 
@@ -90,10 +87,7 @@ fn square(edit store: Store, base: Natural, root: Natural, count: Int) -> Natura
     invariant store.follows(old store, true)
     invariant store.holds(power) and store.value(power) == value.power(count + done)
 
-    shape = Shape(store, power)
-    max_limbs = min(effort.limb_limit(root_shape.runs + shape.runs), store.room() / 2)
-    by_base = growth * F64(count - done) * effort.of_product(shape, Shape(store, base), max_limbs)
-    if effort.of_product(root_shape, root_shape, max_limbs) <= by_base {
+    if strategy.should_square(store, root_shape, power, base, times: count - done) {
       store.roll_back(start, kept: [])
       return product.multiply(edit store, root, root)
     }

@@ -2,16 +2,17 @@
 //
 // A run of ones from bit `low` up to `high` is 2^high - 2^low, so its product with any number is
 // two shifts and a subtraction, however long it is. Many short runs are quicker in ordinary binary.
+// strategy.stet makes every choice between the two.
 
 part product_proofs
 
 import ./binary
-import ./effort { Shape, is_long, limbs_in, limbs_per_run, min_joined_runs }
 import ./natural { Natural, max_word, one, word, zero }
-import ./runs { Runs }
+import ./runs { Block, Runs }
 import ./shift
 import ./spelling { Bits, lengths_of, low_runs, width_of }
 import ./store { Store }
+import ./strategy { Trial, limb_limit_for, room_for_limbs }
 import ./sum
 import ./values { Values }
 
@@ -30,47 +31,35 @@ pub fn multiply(edit store: Store, a: Natural, b: Natural) -> Natural {
   if a.is_word() and b.is_word() { return by_words(edit store, a.bits, b.bits) }
 
   (n, multiplier) = if store.run_count(a) < store.run_count(b) { (b, a) } else { (a, b) }
-  if suits_binary(edit store, n, multiplier)
-      and by_limbs(edit store, a, b, store.room() / 2) is some(product) {
+  suits_binary = match strategy.for_whole(store, n, multiplier) {
+    :binary => true
+    :runs => false
+    :trial(trial) => run_trial(edit store, n, multiplier, trial) >= trial.enough_runs
+  }
+
+  if suits_binary and by_limbs(edit store, a, b, room_for_limbs(store)) is some(product) {
     return product
   }
 
-  by_runs(edit store, n, multiplier, effort.limb_limit(store.run_count(a) + store.run_count(b)))
+  by_runs(edit store, n, multiplier, limb_limit_for(store.run_count(a) + store.run_count(b)))
 }
 
-// Says whether the whole product has few limbs for the runs that it would otherwise take. Partial
-// products may overlap and add up to very few runs, so where that matters, the lowest are tried.
-fn suits_binary(edit store: Store, n: Natural, multiplier: Natural) -> Bool {
+// Returns how many runs the product with the multiplier's lowest blocks has, and frees it.
+fn run_trial(edit store: Store, n: Natural, multiplier: Natural, trial: Trial) -> Size {
   proved require store.holds(n) and store.holds(multiplier)
+  proved require 2 * trial.block_count <= store.run_count(multiplier)
   claim store.follows(old store, succeeds)
-
-  n_runs = store.run_count(n)
-  multiplier_runs = store.run_count(multiplier)
-  limbs = limbs_in(i128(store.width(n).bits) + store.width(multiplier).bits)
-
-  // A limb takes about as long as a pair of runs that overlaps no other. It counts as a node, and
-  // the product has as many limbs again.
-  if limbs > min(i128(n_runs) * multiplier_runs * 2, store.room() / 2) { return false }
-
-  enough_runs = Int(limbs) / limbs_per_run
-  if n_runs + multiplier_runs >= enough_runs { return true }
-
-  block_count = (2 * enough_runs).ceil_div(n_runs)
-  if block_count > multiplier_runs / runs_per_tried_block { return false }
 
   start = store.checkpoint()
   blocks = blocks_of(store, multiplier)
   spec place = first_place(store.value(multiplier))
-  proof halves_have_places(place, store.values, store.values, blocks, block_count)
-  tried =
-    times_blocks(edit store, n, blocks[..block_count], effort.limb_limit(n_runs), proof_only(place))
-  has_enough = store.run_count(tried) >= enough_runs
+  proof halves_have_places(place, store.values, store.values, blocks, trial.block_count)
+  max_limbs = limb_limit_for(store.run_count(n))
+  tried = times_blocks(edit store, n, blocks[..trial.block_count], max_limbs, proof_only(place))
+  run_count = store.run_count(tried)
   store.roll_back(start, kept: [])
-  has_enough
+  run_count
 }
-
-// What's tried is thrown away, so it's at most an eighth of the product.
-const runs_per_tried_block = 16
 
 // The product of two words is a word, or there's room for a run at each of its bits.
 pub spec fn is_sure_to_fit(a: Int, b: Int, room: Int) -> Bool { a * b <= max_word or room >= 128 }
@@ -103,10 +92,8 @@ fn by_limbs(edit store: Store, a: Natural, b: Natural, max_limbs: Size) -> Natur
   binary.from_limbs(edit store, product.limbs)
 }
 
-// A run of ones, and the run of zeros below it, which only the lowest block can lack.
-data Block { zeros: Natural, ones: Natural }
-
 // Pieces that have up to `max_limbs` together may still be multiplied in binary.
+// allow(may-not-terminate): the factors only change places again once the wider has been cut.
 fn by_runs(edit store: Store, n: Natural, multiplier: Natural, max_limbs: Int) -> Natural {
   spec value = (old store).value(multiplier)
 
@@ -164,32 +151,28 @@ fn times_blocks(
   store.scoped((edit inner) => {
     if blocks is [block] { return times_block(edit inner, n, block, place) }
 
-    step = next_step(inner, n, blocks, max_limbs)
+    step = strategy.for_piece(inner, n, blocks, max_limbs)
     if step != :cut {
-      joined = times_halves(edit inner, one, blocks, max_limbs, place)
+      joined = join(edit inner, blocks, max_limbs, place)
       if step == :swap { return by_runs(edit inner, joined, n, max_limbs) }
-      if by_limbs(edit inner, n, joined, inner.room() / 2) is some(product) { return product }
+      if by_limbs(edit inner, n, joined, room_for_limbs(inner)) is some(product) { return product }
     }
 
     times_halves(edit inner, n, blocks, max_limbs, place)
   })
 }
 
-fn next_step(store: Store, n: Natural, blocks: [Block], max_limbs: Int) -> effort.Step {
-  if n.is_word() or min(store.run_count(n), 2 * blocks.size) < min_joined_runs { return :cut }
-  if is_one_block_repeated(blocks) { return :cut }
-  effort.next_step(Shape(store, n), shape_of(blocks), min(max_limbs, store.room() / 2))
-}
+// Returns the number that some blocks spell, which is their product with 1. That's a word, so
+// `for_piece` always cuts, and it takes only shifts and sums.
+inline fn join(
+  edit store: Store,
+  blocks: [Block],
+  max_limbs: Int,
+  place: ProofOnly<Place>,
+) -> Natural {
+  proved require place.has(store.values, blocks)
 
-// The lowest block may differ, as it does in 1 + x + x^2 + ..., where it has no zeros.
-fn is_one_block_repeated(blocks: [Block]) -> Bool { blocks[1..].all(block => block == blocks[1]) }
-
-fn shape_of(blocks: [Block]) -> Shape {
-  Shape {
-    runs: 2 * blocks.size,
-    long_runs: blocks.sum(block => Int(is_long(block.zeros)) + Int(is_long(block.ones))),
-    limbs: limbs_in(blocks.sum(block => i128(block.zeros.bits) + block.ones.bits)),
-  }
+  times_halves(edit store, one, blocks, max_limbs, place)
 }
 
 fn times_halves(
@@ -207,7 +190,7 @@ fn times_halves(
     store.holds(result) and place.gives(blocks.size, value, store.value(result))
   }
 
-  half = place_to_cut(blocks)
+  half = strategy.place_to_cut(blocks)
   low = times_blocks(edit store, n, blocks[..half], max_limbs, place)
   proof halves_have_places(place, old store.values, store.values, blocks, half)
   high = if blocks[..half] == blocks[half..] {
@@ -221,28 +204,6 @@ fn times_halves(
   raised = shift.left(edit store, high, low_width)
   proof halves_add_up(place, half, blocks.size, value, store.value(low), store.value(high))
   sum.add(edit store, low, raised)
-}
-
-// Returns how many of the blocks go in the lower part, which is usually half of them.
-fn place_to_cut(blocks: [Block]) -> Size {
-  claim result <= blocks.size
-
-  middle = blocks.size / 2
-
-  // Equal halves only take one product, so a lowest block that would spoil them comes off first.
-  if is_one_block_repeated(blocks) {
-    return if blocks[..middle] == blocks[middle..] { middle } else { 1 }
-  }
-
-  // Closing in on a long run by halves would leave the short runs beside it in many small pieces.
-  if not shape_of(blocks).is_clustered() { return middle }
-  for distance in 0..=middle {
-    for at in [middle - distance, blocks.size - 1 - (middle - distance)] {
-      if is_long(blocks[at].zeros) or is_long(blocks[at].ones) { return max(at, 1) }
-    }
-  }
-
-  middle
 }
 
 fn times_block(edit store: Store, n: Natural, block: Block, place: ProofOnly<Place>) -> Natural {

@@ -7,6 +7,9 @@ import ./store { Store, stored_form }
 import ./values { Values }
 import ./words
 
+// A run of ones, and the run of zeros below it, which only the lowest block can lack.
+pub data Block { zeros: Natural, ones: Natural }
+
 // It holds positions and not a slice, so that numbers can be made while it's in use. It's valid
 // until something older than its number is freed.
 pub type Runs {
