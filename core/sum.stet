@@ -2,6 +2,19 @@
 //
 // The operands are cut into stretches in which neither one's digit changes, and each stretch gives
 // at most two runs. Cutting and joining runs takes the same arithmetic, on their lengths.
+//
+// This file has the entry points, and the Adder, which remembers that arithmetic and keeps it off
+// the stack. Flat numbers go to flat_sum.stet instead. For the rest, there are five parts:
+// - spans.stet does the arithmetic on lengths, for all the others. It asks the Adder for the sums
+//   that it can't keep in an offset, which is how a sum goes down a level.
+// - stretches.stet is the main loop, which crosses one stretch at a time. That alone gives the
+//   right answer, but makes a new length for each huge run, meaning one of over 2^61 bits.
+// - shortcuts.stet is called after each stretch, and crosses many runs at once where it can. Those
+//   are runs that lie under one run of the other operand, or that both operands have.
+// - cutting.stet finds how many runs lie under that one. A right shift uses it too.
+// - positions.stet measures many runs together, for both of those.
+//
+// The last three are full of guesses. A bad one costs time and nodes, but never changes an answer.
 
 part sum/spans, sum/stretches, sum/shortcuts, sum/positions, sum/cutting
 
@@ -11,7 +24,7 @@ import ./natural { Natural, max_word, one, word, zero }
 import ./order { are_ordered, compare, deciding_pair }
 import ./runs { Runs }
 import ./spelling { Bits, lengths_of, low_runs, no_runs_or_all, one_more_run, spelled, width_of }
-import ./store { Store, one_form }
+import ./store { OverBudget, Store, one_form }
 import ./values { Values }
 
 pub fn add(edit store: Store, a: Natural, b: Natural) -> Natural {
@@ -105,7 +118,7 @@ inline fn solve(edit store: Store, problem: Problem) -> Natural {
 
   store.scoped((edit inner) => {
     var adder = Adder()
-    adder.outermost_answer(edit inner, problem)
+    outermost(() => adder.answer(edit inner, problem))
   })
 }
 
@@ -136,7 +149,7 @@ pub fn Adder.add(edit self, edit store: Store, a: Natural, b: Natural) -> Natura
     store.holds(result) and store.value(result) == store.value(a) + store.value(b)
   }
 
-  @outermost_answer(edit store, Problem { operation: :add, a, b })
+  outermost(() => @answer(edit store, Problem { operation: :add, a, b }))
 }
 
 // All that it remembers is true.
@@ -220,12 +233,9 @@ fn Adder.solve(edit self, edit store: Store, goal: Problem) -> Natural {
   }
 }
 
-fn Adder.outermost_answer(edit self, edit store: Store, problem: Problem) -> Natural {
-  proved require @is_right(store.values) and problem.is_in(store.values)
-
-  @answer(edit store, problem) catch Postponed(_) {
-    panic("the outermost caller waits for every problem")
-  }
+// Makes a call to an Adder from outside it, where no problem is left postponed.
+inline fn outermost<R: Owned>(call: fn() -> R fails OverBudget | Postponed) -> R {
+  call() catch Postponed(_) { panic("the outermost caller waits for every problem") }
 }
 
 // A flat problem with fewer nodes than this is about as quick to work out again as to remember.

@@ -1,4 +1,4 @@
-// Finds how many runs of a number fit in a giant length, without taking them off it one at a time.
+// Finds how many runs of a number fit in a huge length, without taking them off it one at a time.
 
 part of sum
 
@@ -17,12 +17,10 @@ pub fn runs_within(edit store: Store, n: Natural, bits: Natural) -> (Size, Natur
   }
 
   var adder = Adder(), left = Span { base: bits }
-  {
+  outermost(() => {
     edge = adder.cut_runs(edit store, n, 0, edit left)
     (edge, adder.settle(edit store, left))
-  } catch Postponed(_) {
-    panic("the outermost caller waits for every problem")
-  }
+  })
 }
 
 // One of a stored number's edges.
@@ -74,10 +72,10 @@ fn is_worth_finding(store: Store, edge: Edge, lengths: [Natural]) -> Bool {
   run_count = store.runs_of(edge.number).size
   if run_count - edge.at > max_runs_above { return false }
 
-  var giant_runs = 0
+  var huge_runs = 0
   for length in lengths {
-    giant_runs += Int(is_giant(length))
-    if giant_runs > steps_per_run * run_count { return true }
+    huge_runs += Int(not is_short(length))
+    if huge_runs > steps_per_run * run_count { return true }
   }
 
   false
@@ -195,11 +193,19 @@ fn Adder.is_slight(edit self, edit store: Store, part: Natural, whole: Natural) 
 
   narrow = store.width(part)
   wide = store.width(whole)
-  seem_close = (wide.is_word() or store.width(narrow) == store.width(wide))
-    and lowest_limb(store, wide) -% lowest_limb(store, narrow) < slight_bits
-  not seem_close and @is_less(edit store, narrow, wide)
+  not seem_close(store, narrow, wide) and @is_less(edit store, narrow, wide)
 }
 
+// Guesses whether `wide` is from 0 to under `slight_bits` more than `narrow`. Subtracting their
+// lowest 64 bits, with wrapping, gives the difference exactly if it's that small, even across a
+// borrow. Stored numbers that are far apart can look close that way, so their widths must match
+// too.
+fn seem_close(store: Store, narrow: Natural, wide: Natural) -> Bool {
+  (wide.is_word() or store.width(narrow) == store.width(wide))
+    and lowest_limb(store, wide) -% lowest_limb(store, narrow) < slight_bits
+}
+
+// Returns a number's lowest 64 bits.
 fn lowest_limb(store: Store, n: Natural) -> u64 {
   if n.is_word() { return n.bits }
 

@@ -26,7 +26,7 @@ spec fn Route.distance(self, store: Store, from: Int, to: Int) -> Int {
   if @is_upward { rise } else { -rise }
 }
 
-// The total length of some runs on a route, which end at `edge`. `nodes` counts those of the giant
+// The total length of some runs on a route, which end at `edge`. `nodes` counts those of the huge
 // lengths that went into it.
 data Leg { edge: Size, length: Span = no_span, nodes: Size = 0 }
 
@@ -72,7 +72,7 @@ fn Adder.leg(edit self, edit store: Store, route: Route, from: Size, earlier: Le
   leg
 }
 
-// Adds up one giant run, and the short ones on each side of it.
+// Adds up one huge run, and the short ones on each side of it.
 fn Adder.first_leg(edit self, edit store: Store, route: Route, from: Size) -> Leg {
   proved require @is_right(store.values) and store.holds(route.number)
   claim @is_right(store.values) and store.follows(old store, succeeds)
@@ -108,8 +108,15 @@ fn Adder.distance(edit self, edit store: Store, n: Natural, from: Size, to: Size
   @leg(edit store, Route { number: n, is_upward: from <= to, last: to }, from, none).length
 }
 
-// Returns an edge's position. Working down from the width makes more new numbers for each run, so
-// that's only done near the top.
+// Working down from the width makes more new numbers for each run than working up from 0 does. So
+// the runs are cut into this many parts, and that's only done for an edge in the highest.
+const parts_of_runs = 8
+
+fn is_in_highest_part(edge: Size, run_count: Size) -> Bool {
+  run_count - edge < run_count / parts_of_runs
+}
+
+// Returns an edge's position.
 fn Adder.position(edit self, edit store: Store, n: Natural, edge: Size) -> Span {
   spec value = (old store).value(n)
 
@@ -119,16 +126,16 @@ fn Adder.position(edit self, edit store: Store, n: Natural, edge: Size) -> Span 
 
   var above = store.runs_of(n).size, position = Span { base: store.width(n) }
   proof no_runs_or_all(value)
-  if edge <= above - above / 8 { return @distance(edit store, n, 0, edge) }
+  if not is_in_highest_part(edge, above) { return @distance(edit store, n, 0, edge) }
 
   // A run that's most of a position leaves a simpler one, so such runs come off one at a time.
-  while store.runs_of(n)[edge..above].find_last_where(is_giant) is some(found) {
+  while store.runs_of(n)[edge..above].find_last_where(run => not is_short(run)) is some(found) {
     invariant @is_right(store.values) and store.follows(old store, true)
     invariant edge <= above and position.measures(store, position_of(value, above))
 
-    giant = run_at(store, n, edge + found)
-    if outweighs(position.weight(store), giant.weight(store)) { break }
-    if @is_slight(edit store, giant.base, position.base) { break }
+    huge = run_at(store, n, edge + found)
+    if outweighs(position.weight(store), huge.weight(store)) { break }
+    if @is_slight(edit store, huge.base, position.base) { break }
     length = @distance(edit store, n, above, edge + found)
     position = @combine(edit store, :subtract, position, length)
     above = edge + found
@@ -142,10 +149,10 @@ fn Adder.position(edit self, edit store: Store, n: Natural, edge: Size) -> Span 
 // Returns how many runs lie between an edge and the nearer end.
 fn steps_to(store: Store, n: Natural, edge: Size) -> Int { min(edge, store.runs_of(n).size - edge) }
 
-// Fewer giant runs than this are quicker to add up than to find by their positions.
+// Fewer huge runs than this are quicker to add up than to find by their positions.
 const few_runs = 4
 
-// Adding a giant run makes a new number, where a step toward a position is often short or already
+// Adding a huge run makes a new number, where a step toward a position is often short or already
 // known.
 const steps_per_run = 16
 
@@ -160,8 +167,8 @@ fn Adder.bounds(edit self, edit store: Store, n: Natural, from: Size, to: Size) 
     are_apart(store, result.0, result.1, position_of(value, to) - position_of(value, from))
   }
 
-  giant_runs = store.runs_of(n)[from..to].count(is_giant)
-  if giant_runs < few_runs or giant_runs <= steps_to(store, n, from) / steps_per_run {
+  huge_runs = store.runs_of(n)[from..to].count(run => not is_short(run))
+  if huge_runs < few_runs or huge_runs <= steps_to(store, n, from) / steps_per_run {
     return (no_span, @distance(edit store, n, from, to))
   }
 

@@ -1,8 +1,8 @@
-// Crosses many giant runs with one subtraction, of two positions in an operand.
+// Crosses many huge runs with one subtraction, of two positions in an operand.
 
 part of sum
 
-// After a stretch, crosses at once any that would each cut or lengthen the same giant run.
+// After a stretch, crosses at once any that would each cut or lengthen the same huge run.
 fn Adder.look_ahead(
   edit self,
   edit store: Store,
@@ -26,14 +26,26 @@ fn Adder.look_ahead(
   if a.left != no_span or b.left != no_span { return }
   if not passes_carry(out.operation, a.runs.next_is_ones(), b.runs.next_is_ones()) { return }
 
-  // Twins are measured in the operand whose top is nearer, or in the longer if both tops are near.
-  longest = max(a.runs.remaining(), b.runs.remaining())
-  are_near = longest - a.runs.shared_count(store, b.runs) <= 2 * few_runs
-  if (a.runs.remaining() == longest) == are_near {
+  if measures_twins_in_first(store, a.runs, b.runs) {
     @cross_twins(edit store, edit out, edit a, edit b)
   } else {
     @cross_twins(edit store, edit out, edit b, edit a)
   }
+}
+
+// An operand's top is near if at most this many of its runs, huge and short in turn, are above the
+// twins.
+const near_top_runs = 2 * few_runs
+
+// Says which operand to measure twin runs in. A position is quickest to find near a top, so that's
+// the one with fewer runs left. But if both tops are near, it's the one with more, since its next
+// run can then be crossed with the twins if the other operand ends there.
+inline fn measures_twins_in_first(store: Store, a: Runs, b: Runs) -> Bool {
+  proved require a.is_in(store) and b.is_in(store)
+
+  first_has_more = a.remaining() >= b.remaining()
+  are_both_near = max(a.remaining(), b.remaining()) - a.shared_count(store, b) <= near_top_runs
+  if are_both_near { first_has_more } else { not first_has_more }
 }
 
 spec fn Output.agrees(self, store: Store, long: Operand, other: Operand, is_a_long: Bool) -> Bool {

@@ -2,8 +2,8 @@
 
 part of sum
 
-// A length of `base + offset`. When a giant run meets many short ones, only the offset changes, so
-// no giant number is made for each of them. A word has no offset.
+// A length of `base + offset`. When a huge run meets many short ones, only the offset changes, so
+// no new number is made for each of them. A word has no offset.
 data Span { base: Natural, offset: Int = 0 }
 
 // A stored base is over twice this, so its span is longer than any short one, whatever its offset.
@@ -24,9 +24,10 @@ spec fn Span.measures(self, store: Store, length: Int) -> Bool {
   @is_in(store) and @value(store) == length
 }
 
-fn Span.is_short(self) -> Bool { @base.bits <= max_offset }
+// A short length can be kept in an offset. Any other is called huge, even if it's a plain word.
+fn is_short(length: Natural) -> Bool { length.bits <= max_offset }
 
-fn is_giant(length: Natural) -> Bool { length.bits > max_offset }
+fn Span.is_short(self) -> Bool { is_short(@base) }
 
 fn node_count(store: Store, n: Natural) -> Size {
   if n.is_word() { 0 } else { store.runs_of(n).size }
@@ -37,8 +38,14 @@ fn Span.weight(self, store: Store) -> Int {
   node_count(store, @base) + node_count(store, store.width(@base))
 }
 
+// Weights are rough, so spans count as about as heavy until one has this many times the nodes.
+const heavy_ratio = 2
+
+// So few nodes are cheap to copy, however light the other span is.
+const negligible_nodes = 8
+
 // Says whether it would be a waste to copy `heavy` nodes for the sake of `light` ones.
-fn outweighs(heavy: Int, light: Int) -> Bool { heavy > 2 * light + 8 }
+fn outweighs(heavy: Int, light: Int) -> Bool { heavy > heavy_ratio * light + negligible_nodes }
 
 inline fn Adder.is_shorter(edit self, edit store: Store, a: Span, b: Span) -> Bool {
   proved require @is_right(store.values) and a.is_in(store) and b.is_in(store)
