@@ -5,23 +5,22 @@
 
 pub module
 
-part core/reading
-
 import big
 import ./core/binary
 import ./core/exact { magnitude_of, product_fits, shift_fits, shifted, sum_fits, tower_of }
-import ./core/listing { Signed }
+import ./core/listing
 import ./core/loading
 import ./core/natural { Natural, max_word, word, zero }
 import ./core/order
 import ./core/powers
 import ./core/printing
 import ./core/product
+import ./core/reading
 import ./core/runs
 import ./core/saving
-import ./core/scratch { Scratch }
 import ./core/seal { is_intact, is_sealed }
 import ./core/shift
+import ./core/signed { Signed }
 import ./core/spelling { lengths_of, width_of }
 import ./core/store { Stamp, Store, one_form }
 import ./core/sum
@@ -31,6 +30,7 @@ import ./core/twos
 pub type BudgetTooSmall = store.BudgetTooSmall
 pub type Damaged = saving.Damaged
 pub type Malformed = syntax.Malformed
+pub type NegativeExponent = reading.NegativeExponent
 pub type OverBudget = store.OverBudget
 pub type TooLong = printing.TooLong
 
@@ -216,7 +216,7 @@ pub fn Pool.to_big(self, n: Giant, max_bits: Size) -> big.Integer? {
 pub fn Pool.bit_length(self, n: Giant) -> Giant {
   claim @contains(n) and @holds(result, width_of(magnitude_of(@value(n))))
 
-  @signed(false, @store.width(@magnitude(n)))
+  @stamped(Signed(false, @store.width(@magnitude(n))))
 }
 
 // Returns the lengths of the runs in the number's magnitude, lowest first. The last is of ones.
@@ -227,7 +227,7 @@ pub fn Pool.run_lengths(self, n: Giant) -> List<Giant> {
   claim every at, length in result { @holds(length, lengths[at]) }
 
   proof spelling.lengths_fit_width(magnitude_of(@value(n)))
-  runs.lengths(@store, @magnitude(n)).map(length => @signed(false, length))
+  runs.lengths(@store, @magnitude(n)).map(length => @stamped(Signed(false, length)))
 }
 
 // Returns -1, 0 or 1 as `a` is less than, equal to or greater than `b`. It needs no nodes.
@@ -246,15 +246,7 @@ pub fn Pool.add(edit self, a: Giant, b: Giant) -> Giant fails OverBudget {
   claim if succeeds { @holds(result, first + second) }
   claim if sum_fits(first, second, (old self).room()) { succeeds }
 
-  x = @magnitude(a)
-  y = @magnitude(b)
-  if a.is_negative == b.is_negative {
-    @make(a.is_negative, (edit store) => sum.add(edit store, x, y))
-  } else if order.compare(@store, x, y) >= 0 {
-    @make(a.is_negative, (edit store) => sum.subtract(edit store, x, y))
-  } else {
-    @make(b.is_negative, (edit store) => sum.subtract(edit store, y, x))
-  }
+  @stamped(signed.add(edit @store, @unstamped(a), @unstamped(b)))
 }
 
 pub fn Pool.sub(edit self, a: Giant, b: Giant) -> Giant fails OverBudget {
@@ -277,9 +269,7 @@ pub fn Pool.mul(edit self, a: Giant, b: Giant) -> Giant fails OverBudget {
   claim if succeeds { @holds(result, first * second) }
   claim if product_fits(first, second, (old self).room()) { succeeds }
 
-  x = @magnitude(a)
-  y = @magnitude(b)
-  @make(a.is_negative != b.is_negative, (edit store) => product.multiply(edit store, x, y))
+  @stamped(signed.multiply(edit @store, @unstamped(a), @unstamped(b)))
 }
 
 // Returns n * 2^count. A negative count shifts right.
@@ -335,11 +325,9 @@ pub fn Pool.pow(edit self, base: Giant, exponent: Giant) -> Giant fails OverBudg
   claim (old self).contains(base) and (old self).contains(exponent)
   claim if succeeds { @holds(result, first.power(second)) }
 
-  x = @magnitude(base)
   count = @magnitude(exponent)
   proof powers.odd_powers_keep_the_sign(magnitude_of(first), second)
-  is_odd = twos.is_odd(@store, count)
-  @make(base.is_negative and is_odd, (edit store) => powers.raise(edit store, x, count))
+  @stamped(signed.raise(edit @store, @unstamped(base), count))
 }
 
 // Returns 2^2^...^2^top, with `height` twos. So tower(4) is 65536.
@@ -379,13 +367,13 @@ pub fn Pool.read(edit self, text: Str) -> Giant fails Malformed | NegativeExpone
 
   syntax.check(text)
   start = @store.checkpoint()
-  n = evaluate(edit self, text) catch failure {
+  n = reading.evaluate(edit @store, text) catch failure {
     @store.roll_back(start, kept: [])
     fail failure
   }
 
-  @store.roll_back(start, kept: [@magnitude(n)])
-  n
+  @store.roll_back(start, kept: [n.magnitude])
+  @stamped(n)
 }
 
 // Returns the numbers as one line of printable ASCII, which depends only on their values. A part
@@ -395,8 +383,7 @@ pub fn Pool.save(self, numbers: [Giant]) -> Text {
   claim every n in numbers { @contains(n) }
   claim is_sealed(result.bytes)
 
-  signed = numbers.map(n => Signed { is_negative: n.is_negative, magnitude: @magnitude(n) })
-  saving.text(listing.of(@store, signed))
+  saving.text(listing.of(@store, numbers.map(n => @unstamped(n))))
 }
 
 // Returns the numbers that `save` was given, by any pool. Damaged text is refused before any of
@@ -415,7 +402,7 @@ pub fn Pool.load(edit self, saved: Str) -> List<Giant> fails Damaged | OverBudge
   }
 
   @store.roll_back(start, kept: numbers.map(n => n.magnitude))
-  numbers.map(n => @signed(n.is_negative, n.magnitude))
+  numbers.map(n => @stamped(n))
 }
 
 // So by the claims of `save` and `load`, a text that's cut short or has a byte changed is refused.
@@ -435,20 +422,23 @@ fn Pool.magnitude(self, n: Giant) -> Natural {
   n.magnitude
 }
 
-fn Pool.signed(self, is_negative: Bool, magnitude: Natural) -> Giant {
+fn Pool.unstamped(self, n: Giant) -> Signed {
+  Signed { is_negative: n.is_negative, magnitude: @magnitude(n) }
+}
+
+// A forged text can spell a negative zero, which loses its sign here.
+fn Pool.stamped(self, n: Signed) -> Giant {
   Giant {
-    is_negative: is_negative and magnitude != zero,
-    magnitude,
-    stamp: @store.stamp(magnitude),
+    is_negative: n.is_negative and n.magnitude != zero,
+    magnitude: n.magnitude,
+    stamp: @store.stamp(n.magnitude),
   }
 }
 
-// Every operation that makes a number goes through here, so that none leaves scratch work behind.
 fn Pool.make(
   edit self,
   is_negative: Bool,
   compute: fn(edit Store) -> Natural fails OverBudget,
 ) -> Giant {
-  magnitude = @store.scoped(compute)
-  @signed(is_negative, magnitude)
+  @stamped(signed.make(edit @store, is_negative, compute))
 }

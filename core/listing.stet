@@ -1,11 +1,10 @@
 // Lists some numbers, with all the stored numbers that are their run lengths, apart from any store.
 
 import ./natural { Natural, in_slot }
+import ./signed { Signed }
 import ./spelling { lengths_of, spelled }
 import ./store { Store, are_copies, copy_of }
 import ./values { Values }
-
-pub data Signed { is_negative: Bool, magnitude: Natural }
 
 // A part is the run lengths of a stored number, lowest first. Here, a Natural that isn't a word has
 // a part's position as its slot, and a part only refers to earlier ones.

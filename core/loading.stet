@@ -2,9 +2,10 @@
 // the order of those sums decides whether that's cheap.
 
 import ./binary
-import ./listing { Listing, Signed, are_equal, values_of }
+import ./listing { Listing, are_equal, values_of }
 import ./natural { Natural, max_word, word, zero }
 import ./runs { Number }
+import ./signed { Signed }
 import ./spelling { spelled }
 import ./store { Checkpoint, OverBudget, Store }
 import ./sum { Adder }

@@ -1,8 +1,9 @@
 // Writes a listing as one line of text, and reads it back. README.md describes its form.
 
-import ./listing { Listing, Signed }
+import ./listing { Listing }
 import ./natural { Natural, in_slot, max_word, word, zero }
 import ./seal
+import ./signed { Signed }
 
 // A text isn't one that was saved, or has been cut short or changed since.
 pub data Damaged {}

@@ -1,0 +1,58 @@
+// The arithmetic with signs that a pool and its reader share. No operation leaves scratch behind.
+
+import ./natural { Natural, zero }
+import ./order
+import ./powers
+import ./product
+import ./store { OverBudget, Store }
+import ./sum
+import ./twos
+
+pub data Signed { is_negative: Bool, magnitude: Natural }
+
+// Zero is never negative.
+pub fn Signed.new(is_negative: Bool, magnitude: Natural) -> Signed {
+  Signed { is_negative: is_negative and magnitude != zero, magnitude }
+}
+
+pub fn Signed.neg(self) -> Signed { Signed(not @is_negative, @magnitude) }
+
+// Works out a magnitude in a scope of its own, and gives it a sign.
+pub inline fn make(
+  edit store: Store,
+  is_negative: Bool,
+  compute: fn(edit Store) -> Natural fails OverBudget,
+) -> Signed {
+  Signed(is_negative, store.scoped(compute))
+}
+
+pub inline fn add(edit store: Store, a: Signed, b: Signed) -> Signed {
+  proved require store.holds(a.magnitude) and store.holds(b.magnitude)
+
+  (x, y) = (a.magnitude, b.magnitude)
+  if a.is_negative == b.is_negative {
+    make(edit store, a.is_negative, (edit inner) => sum.add(edit inner, x, y))
+  } else if order.compare(store, x, y) >= 0 {
+    make(edit store, a.is_negative, (edit inner) => sum.subtract(edit inner, x, y))
+  } else {
+    make(edit store, b.is_negative, (edit inner) => sum.subtract(edit inner, y, x))
+  }
+}
+
+pub inline fn multiply(edit store: Store, a: Signed, b: Signed) -> Signed {
+  proved require store.holds(a.magnitude) and store.holds(b.magnitude)
+
+  (x, y) = (a.magnitude, b.magnitude)
+  make(
+    edit store,
+    a.is_negative != b.is_negative,
+    (edit inner) => product.multiply(edit inner, x, y),
+  )
+}
+
+pub inline fn raise(edit store: Store, base: Signed, exponent: Natural) -> Signed {
+  proved require store.holds(base.magnitude) and store.holds(exponent)
+
+  is_negative = base.is_negative and twos.is_odd(store, exponent)
+  make(edit store, is_negative, (edit inner) => powers.raise(edit inner, base.magnitude, exponent))
+}
