@@ -366,14 +366,7 @@ pub fn Pool.read(edit self, text: Str) -> Giant fails Malformed | NegativeExpone
   claim if succeeds { @contains(result) }
 
   syntax.check(text)
-  start = @store.checkpoint()
-  n = reading.evaluate(edit @store, text) catch failure {
-    @store.roll_back(start, kept: [])
-    fail failure
-  }
-
-  @store.roll_back(start, kept: [n.magnitude])
-  @stamped(n)
+  @stamped(@store.scoped((edit store) => reading.evaluate(edit store, text)))
 }
 
 // Returns the numbers as one line of printable ASCII, which depends only on their values. A part
@@ -395,14 +388,8 @@ pub fn Pool.load(edit self, saved: Str) -> List<Giant> fails Damaged | OverBudge
   }
 
   listed = saving.parse(saved)
-  start = @store.checkpoint()
-  numbers = loading.load(edit @store, listed) catch failure {
-    @store.roll_back(start, kept: [])
-    fail failure
-  }
-
-  @store.roll_back(start, kept: numbers.map(n => n.magnitude))
-  numbers.map(n => @stamped(n))
+  loaded = @store.scoped((edit store) => loading.load(edit store, listed))
+  loaded.numbers.map(n => @stamped(n))
 }
 
 // So by the claims of `save` and `load`, a text that's cut short or has a byte changed is refused.

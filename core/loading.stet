@@ -5,33 +5,45 @@ import ./binary
 import ./listing { Listing, are_equal, values_of }
 import ./natural { Natural, max_word, word, zero }
 import ./runs { Number }
-import ./signed { Signed }
+import ./scratch { Scratch }
+import ./signed { Signed, magnitudes }
 import ./spelling { spelled }
-import ./store { Checkpoint, OverBudget, Store }
+import ./store { Answer, Checkpoint, OverBudget, Store }
 import ./sum { Adder }
 import ./values { Values }
 
-pub fn load(edit store: Store, listing: Listing) -> List<Signed> {
+pub data Loaded { numbers: List<Signed> }
+
+pub Loaded is Answer {
+  fn keep(self, edit store: Store, since: Checkpoint) {
+    store.roll_back(since, kept: magnitudes(@numbers))
+  }
+}
+
+pub fn load(edit store: Store, listing: Listing) -> Loaded {
   claim store.follows(old store, succeeds)
   claim if succeeds {
-    are_equal(result, store.values, listing.numbers, values_of(listing.parts))
+    are_equal(result.numbers, store.values, listing.numbers, values_of(listing.parts))
   }
 
-  var loader = Loader { start: store.checkpoint() }
+  var loader = Loader { scratch: Scratch(store) }
   for at, part in listing.parts {
-    invariant loader.is_in(store) and identical(loader.start.store, old store)
+    invariant loader.is_in(store) and identical(loader.scratch.start.store, old store)
     invariant loader.sums.is_empty()
     invariant exact_values(loader.parts) == values_of(listing.parts[..at]).in_slots
 
     loader.add_part(edit store, part)
   }
 
-  listing.numbers.map(n => Signed { ..n, magnitude: loader.look_up(n.magnitude).number })
+  numbers = listing.numbers.map(n => Signed { ..n, magnitude: loader.look_up(n.magnitude).number })
+  Loaded { numbers }
 }
 
 // `weight` is how many runs the number would have if none of its parts were shared. It only guides
 // the order of sums, so it may be inexact or infinite.
 data Weighed { number: Natural, weight: F64, exact: ProofOnly<Number> }
+
+fn numbers_of(weighed: [Weighed]) -> List<Natural> { weighed.map(n => n.number) }
 
 spec fn exact_values(numbers: [Weighed]) -> [Int] { numbers.map(n => n.exact.value) }
 
@@ -44,14 +56,14 @@ spec fn are_held(numbers: [Weighed], values: Values) -> Bool {
 // Parts often have most of their lengths in common, and then most of their sums too. So they share
 // an Adder, whose scratch numbers are only freed when they're in the way.
 type Loader {
-  start: Checkpoint,
+  scratch: Scratch,
   parts: List<Weighed> = [],
   sums: List<Weighed> = [],  // They add up to the lengths of the next part that have been seen.
   adder: Adder = Adder(),
 }
 
 spec fn Loader.is_in(self, store: Store) -> Bool {
-  store.follows(@start.store, true)
+  store.follows(@scratch.start.store, true)
     and @adder.is_right(store.values)
     and are_held(@parts, store.values)
     and are_held(@sums, store.values)
@@ -78,7 +90,7 @@ fn Loader.add_part(edit self, edit store: Store, part: [Natural]) {
   spec value = spelled(part.map(n => earlier.of(n)), true).value
 
   proved require @is_in(store) and @sums.is_empty()
-  claim store.builds_on(@start.store)
+  claim store.builds_on(@scratch.start.store)
   claim if succeeds { @is_in(store) and @sums.is_empty() }
   claim if succeeds { exact_values(@parts) == earlier.in_slots + [value] }
 
@@ -98,7 +110,7 @@ fn Loader.add_part(edit self, edit store: Store, part: [Natural]) {
 // words come last, since they'd make a difference to every sum that parts could otherwise share.
 fn Loader.add_up(edit self, edit store: Store, lengths: [Weighed]) {
   proved require @is_in(store) and @sums.is_empty() and every n in lengths { @keeps(n) }
-  claim store.builds_on(@start.store)
+  claim store.builds_on(@scratch.start.store)
   claim if succeeds {
     @is_in(store) and @sums.size == 1 and exact_total(@sums) == exact_total(lengths)
   }
@@ -130,7 +142,7 @@ fn Loader.add_up(edit self, edit store: Store, lengths: [Weighed]) {
 fn Loader.join_last_two(edit self, edit store: Store) {
   require @sums.size >= 2
   proved require @is_in(store)
-  claim store.builds_on(@start.store)
+  claim store.builds_on(@scratch.start.store)
   claim if succeeds { @is_in(store) and @sums.size == old @sums.size - 1 }
   claim if succeeds { exact_total(@sums) == exact_total(old @sums) }
 
@@ -142,25 +154,18 @@ fn Loader.join_last_two(edit self, edit store: Store) {
   @sums.push(Weighed { number, weight: a.weight + b.weight, exact: proof_only(total) })
 }
 
-// Makes a number from the parts and sums, and only fails if it doesn't fit beside them.
+// Makes a number from the parts and sums.
 inline fn Loader.step(
   edit self,
   edit store: Store,
   make: fn(edit Store, edit Adder) -> Natural fails OverBudget,
 ) -> Natural {
-  make(edit store, edit @adder) catch _ {
-    @free_scratch(edit store)
-    make(edit store, edit @adder)
-  }
-}
-
-fn Loader.free_scratch(edit self, edit store: Store) {
-  proved require store.builds_on(@start.store)
-  proved require are_held(@parts, store.values) and are_held(@sums, store.values)
-  claim @is_in(store)
-
-  store.roll_back(@start, kept: @parts.map(n => n.number) + @sums.map(n => n.number))
-  @adder = Adder()
+  @scratch.step(edit store, kept: () => numbers_of(@parts) + numbers_of(@sums), (edit inner) => {
+    make(edit inner, edit @adder) catch failure {
+      @adder = Adder()  // What it remembers is about to be freed.
+      fail failure
+    }
+  })
 }
 
 fn from_i128(edit store: Store, value: i128) -> Natural {

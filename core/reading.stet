@@ -6,7 +6,7 @@ import ./binary
 import ./natural { max_word, word }
 import ./scratch { Scratch }
 import ./shift
-import ./signed { Signed }
+import ./signed { Signed, magnitudes }
 import ./store { OverBudget, Store }
 import ./syntax
 import ./twos
@@ -151,22 +151,12 @@ inline fn Reader.combine(
   @values.push(answer)
 }
 
-// Makes a number from those in `values`, and only fails if it doesn't fit beside them.
+// Makes a number from those in `values`.
 inline fn Reader.step(
   edit self,
   edit store: Store,
   make: fn(edit Store) -> Signed fails OverBudget,
 ) -> Signed {
-  if @scratch.is_due(store, @values.size) { _ = @free_scratch(edit store) }
-  make(edit store) catch failure {
-    if not @free_scratch(edit store) { fail failure }
-    make(edit store)
-  }
-}
-
-fn Reader.free_scratch(edit self, edit store: Store) -> Bool {
-  proved require @is_in(store)
-  claim @is_in(store)
-
-  @scratch.free(edit store, kept: @values.map(n => n.magnitude))
+  if @scratch.is_due(store, @values.size) { _ = @scratch.free(edit store, magnitudes(@values)) }
+  @scratch.step(edit store, kept: () => magnitudes(@values), make)
 }

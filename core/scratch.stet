@@ -1,9 +1,9 @@
-// Frees the scratch numbers of an operation that has many steps. Freeing them after every step
-// would take quadratic time, since it goes through all that's kept. It would also lose the recent
-// sums that each level of a tower needs from the last.
+// Frees scratch numbers partway through reading or loading, which have many steps. Freeing them
+// after every step would take quadratic time, since it goes through all that's kept. It would also
+// lose the recent sums that each level of a tower needs from the last.
 
 import ./natural { Natural }
-import ./store { Checkpoint, Store }
+import ./store { Checkpoint, OverBudget, Store }
 
 pub type Scratch {
   pub readonly start: Checkpoint,
@@ -26,4 +26,18 @@ pub fn Scratch.free(edit self, edit store: Store, kept: [Natural]) -> Bool {
   store.roll_back(@start, kept)
   @nodes_kept = store.arena.runs.size - @nodes_before
   store.room() > room
+}
+
+// Takes one step. If the nodes run out, it frees the scratch and tries once more, so a step only
+// fails if it doesn't fit beside the numbers that `kept` returns.
+pub inline fn Scratch.step<Made: Owned>(
+  edit self,
+  edit store: Store,
+  kept: fn() -> List<Natural>,
+  make: fn(edit Store) -> Made fails OverBudget,
+) -> Made {
+  make(edit store) catch failure {
+    if not @free(edit store, kept()) { fail failure }
+    make(edit store)
+  }
 }

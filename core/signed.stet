@@ -4,7 +4,7 @@ import ./natural { Natural, zero }
 import ./order
 import ./powers
 import ./product
-import ./store { OverBudget, Store }
+import ./store { Answer, Checkpoint, OverBudget, Store }
 import ./sum
 import ./twos
 
@@ -16,6 +16,12 @@ pub fn Signed.new(is_negative: Bool, magnitude: Natural) -> Signed {
 }
 
 pub fn Signed.neg(self) -> Signed { Signed(not @is_negative, @magnitude) }
+
+pub fn magnitudes(numbers: [Signed]) -> List<Natural> { numbers.map(n => n.magnitude) }
+
+pub Signed is Answer {
+  fn keep(self, edit store: Store, since: Checkpoint) { store.roll_back(since, kept: [@magnitude]) }
+}
 
 // Works out a magnitude in a scope of its own, and gives it a sign.
 pub inline fn make(

@@ -344,16 +344,27 @@ fn Store.stored_parts(self, n: Natural) -> List<Natural> {
   found.keys().sorted_by(part => @entry(part).start)
 }
 
-// Runs `make`, and frees all that it made except what its result needs. If it fails, the store is
-// left with just what it had before.
-pub inline fn Store.scoped(edit self, make: fn(edit Store) -> Natural fails OverBudget) -> Natural {
+// What an operation returns.
+pub trait Answer {
+  // Frees all that has been made since a checkpoint, except what this needs.
+  keep(self, edit store: Store, since: Checkpoint)
+}
+
+pub Natural is Answer {
+  fn keep(self, edit store: Store, since: Checkpoint) { store.roll_back(since, kept: [self]) }
+}
+
+// Runs `make`, and frees all that it made except what its answer needs. If it fails, the store is
+// left with just what it had before. Every operation of a pool that makes numbers runs in here.
+pub inline fn Store.scoped<A: Answer + Owned, E>(edit self, make: fn(edit Store) -> A fails E) -> A
+    fails E {
   before = @checkpoint()
   made = make(edit self) catch failure {
     @roll_back(before, kept: [])
     fail failure
   }
 
-  @roll_back(before, kept: [made])
+  made.keep(edit self, since: before)
   made
 }
 
