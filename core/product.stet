@@ -47,7 +47,7 @@ pub fn multiply(edit store: Store, a: Natural, b: Natural) -> Natural {
 // Returns how many runs the product with the multiplier's lowest blocks has, and frees it.
 fn run_trial(edit store: Store, n: Natural, multiplier: Natural, trial: Trial) -> Size {
   proved require store.holds(n) and store.holds(multiplier)
-  proved require 2 * trial.block_count <= store.run_count(multiplier)
+  proved require 2 * trial.block_count <= lengths_of(store.value(multiplier)).size
   claim store.follows(old store, succeeds)
 
   start = store.checkpoint()

@@ -10,6 +10,7 @@
 
 import ./natural { Natural }
 import ./runs { Block }
+import ./spelling { lengths_of }
 import ./store { Store }
 
 // A trial multiplies by just the lowest `block_count` blocks. The whole product suits binary if
@@ -25,7 +26,10 @@ const runs_per_tried_block = 16
 // products may overlap and add up to very few runs, so where that matters, it takes a trial to
 // tell.
 pub fn for_whole(store: Store, n: Natural, multiplier: Natural) -> Start {
-  claim if result is :trial(trial) { 2 * trial.block_count <= store.run_count(multiplier) }
+  proved require store.holds(multiplier)
+  claim if result is :trial(trial) {
+    2 * trial.block_count <= lengths_of(store.value(multiplier)).size
+  }
 
   n_runs = store.run_count(n)
   multiplier_runs = store.run_count(multiplier)
