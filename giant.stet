@@ -12,9 +12,7 @@ import ./core/listing
 import ./core/loading
 import ./core/natural { Natural, max_word, word, zero }
 import ./core/order
-import ./core/powers
 import ./core/printing
-import ./core/product
 import ./core/reading
 import ./core/runs
 import ./core/saving
@@ -23,9 +21,7 @@ import ./core/shift
 import ./core/signed { Signed }
 import ./core/spelling { lengths_of, width_of }
 import ./core/store { Stamp, Store, one_form }
-import ./core/sum
 import ./core/syntax
-import ./core/twos
 
 pub type BudgetTooSmall = store.BudgetTooSmall
 pub type Damaged = saving.Damaged
@@ -325,9 +321,7 @@ pub fn Pool.pow(edit self, base: Giant, exponent: Giant) -> Giant fails OverBudg
   claim (old self).contains(base) and (old self).contains(exponent)
   claim if succeeds { @holds(result, first.power(second)) }
 
-  count = @magnitude(exponent)
-  proof powers.odd_powers_keep_the_sign(magnitude_of(first), second)
-  @stamped(signed.raise(edit @store, @unstamped(base), count))
+  @stamped(signed.raise(edit @store, @unstamped(base), @magnitude(exponent)))
 }
 
 // Returns 2^2^...^2^top, with `height` twos. So tower(4) is 65536.

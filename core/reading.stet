@@ -129,6 +129,9 @@ fn Reader.finish_last(edit self, edit store: Store) {
 // number, whose sums are then forgotten, so each level of a tower would redo all those below.
 fn times(edit store: Store, a: Signed, b: Signed) -> Signed {
   proved require store.holds(a.magnitude) and store.holds(b.magnitude)
+  claim if succeeds {
+    result.value(store) == a.value(old store) * b.value(old store)
+  }
 
   is_stored = not b.is_negative and not b.magnitude.is_word()
   if not is_stored or not twos.is_power(store, b.magnitude) {

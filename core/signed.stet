@@ -10,6 +10,10 @@ import ./twos
 
 pub data Signed { is_negative: Bool, magnitude: Natural }
 
+pub spec fn Signed.value(self, store: Store) -> Int {
+  if @is_negative { -store.value(@magnitude) } else { store.value(@magnitude) }
+}
+
 // Zero is never negative.
 pub fn Signed.new(is_negative: Bool, magnitude: Natural) -> Signed {
   Signed { is_negative: is_negative and magnitude != zero, magnitude }
@@ -34,6 +38,9 @@ pub inline fn make(
 
 pub inline fn add(edit store: Store, a: Signed, b: Signed) -> Signed {
   proved require store.holds(a.magnitude) and store.holds(b.magnitude)
+  claim if succeeds {
+    result.value(store) == a.value(old store) + b.value(old store)
+  }
 
   (x, y) = (a.magnitude, b.magnitude)
   if a.is_negative == b.is_negative {
@@ -47,6 +54,9 @@ pub inline fn add(edit store: Store, a: Signed, b: Signed) -> Signed {
 
 pub inline fn multiply(edit store: Store, a: Signed, b: Signed) -> Signed {
   proved require store.holds(a.magnitude) and store.holds(b.magnitude)
+  claim if succeeds {
+    result.value(store) == a.value(old store) * b.value(old store)
+  }
 
   (x, y) = (a.magnitude, b.magnitude)
   make(
@@ -58,7 +68,11 @@ pub inline fn multiply(edit store: Store, a: Signed, b: Signed) -> Signed {
 
 pub inline fn raise(edit store: Store, base: Signed, exponent: Natural) -> Signed {
   proved require store.holds(base.magnitude) and store.holds(exponent)
+  claim if succeeds {
+    result.value(store) == base.value(old store).power((old store).value(exponent))
+  }
 
+  proof powers.odd_powers_keep_the_sign(store.value(base.magnitude), store.value(exponent))
   is_negative = base.is_negative and twos.is_odd(store, exponent)
   make(edit store, is_negative, (edit inner) => powers.raise(edit inner, base.magnitude, exponent))
 }
