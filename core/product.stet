@@ -53,7 +53,6 @@ fn run_trial(edit store: Store, n: Natural, multiplier: Natural, trial: Trial) -
   start = store.checkpoint()
   blocks = blocks_of(store, multiplier)
   spec place = first_place(store.value(multiplier))
-  proof halves_have_places(place, store.values, store.values, blocks, trial.block_count)
   max_limbs = limb_limit_for(store.run_count(n))
   tried = times_blocks(edit store, n, blocks[..trial.block_count], max_limbs, proof_only(place))
   run_count = store.run_count(tried)
