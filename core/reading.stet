@@ -68,6 +68,9 @@ fn Reader.accept(edit self, edit store: Store, token: syntax.Token) {
 }
 
 fn from_digits(edit store: Store, digits: Str) -> Signed {
+  claim store.follows(old store, succeeds)
+  claim if succeeds { store.holds(result.magnitude) }
+
   if digits.to_u64() is some(bits) and bits <= max_word { return Signed(false, word(bits)) }
 
   nat = big.Nat.parse_decimal(digits, digits.size) else panic("a number is made of digits")
@@ -129,8 +132,9 @@ fn Reader.finish_last(edit self, edit store: Store) {
 // number, whose sums are then forgotten, so each level of a tower would redo all those below.
 fn times(edit store: Store, a: Signed, b: Signed) -> Signed {
   proved require store.holds(a.magnitude) and store.holds(b.magnitude)
+  claim store.follows(old store, succeeds)
   claim if succeeds {
-    result.value(store) == a.value(old store) * b.value(old store)
+    store.holds(result.magnitude) and result.value(store) == a.value(old store) * b.value(old store)
   }
 
   is_stored = not b.is_negative and not b.magnitude.is_word()

@@ -38,8 +38,9 @@ pub inline fn make(
 
 pub inline fn add(edit store: Store, a: Signed, b: Signed) -> Signed {
   proved require store.holds(a.magnitude) and store.holds(b.magnitude)
+  claim store.follows(old store, succeeds)
   claim if succeeds {
-    result.value(store) == a.value(old store) + b.value(old store)
+    store.holds(result.magnitude) and result.value(store) == a.value(old store) + b.value(old store)
   }
 
   (x, y) = (a.magnitude, b.magnitude)
@@ -54,8 +55,9 @@ pub inline fn add(edit store: Store, a: Signed, b: Signed) -> Signed {
 
 pub inline fn multiply(edit store: Store, a: Signed, b: Signed) -> Signed {
   proved require store.holds(a.magnitude) and store.holds(b.magnitude)
+  claim store.follows(old store, succeeds)
   claim if succeeds {
-    result.value(store) == a.value(old store) * b.value(old store)
+    store.holds(result.magnitude) and result.value(store) == a.value(old store) * b.value(old store)
   }
 
   (x, y) = (a.magnitude, b.magnitude)
@@ -68,8 +70,10 @@ pub inline fn multiply(edit store: Store, a: Signed, b: Signed) -> Signed {
 
 pub inline fn raise(edit store: Store, base: Signed, exponent: Natural) -> Signed {
   proved require store.holds(base.magnitude) and store.holds(exponent)
+  claim store.follows(old store, succeeds)
   claim if succeeds {
-    result.value(store) == base.value(old store).power((old store).value(exponent))
+    store.holds(result.magnitude)
+      and result.value(store) == base.value(old store).power((old store).value(exponent))
   }
 
   proof powers.odd_powers_keep_the_sign(store.value(base.magnitude), store.value(exponent))
