@@ -2,8 +2,6 @@
 
 part of sum
 
-import hint
-
 // Takes as many of a stored number's lowest runs off `bits` as fit. Returns their count, and the
 // bits that are left.
 pub fn runs_within(edit store: Store, n: Natural, bits: Natural) -> (Size, Natural) {
@@ -46,9 +44,6 @@ fn Adder.cut_runs_below(
   claim if succeeds {
     from <= result and left.measures(store, goal - position_of(value, result))
   }
-
-  // Inlined, this slows down the main loop of a sum.
-  hint.no_inline()
 
   top = Span { base: store.width(n) }
   if is_worth_finding(store, end, store.runs_of(n)[from..])

@@ -2,8 +2,9 @@
 
 part of sum
 
-// After a stretch, crosses at once any that would each cut or lengthen the same huge run.
-fn Adder.look_ahead(
+// After a stretch, crosses at once any that would each cut or lengthen the same huge run. This and
+// `cross_covered` are inline, since calling them would slow down the main loop.
+inline fn Adder.look_ahead(
   edit self,
   edit store: Store,
   edit out: Output,
@@ -54,7 +55,7 @@ spec fn Output.agrees(self, store: Store, long: Operand, other: Operand, is_a_lo
 }
 
 // Crosses runs of `other` that lie under the current run of `long`, and then cuts them all off it.
-fn Adder.cross_covered(
+inline fn Adder.cross_covered(
   edit self,
   edit store: Store,
   edit out: Output,
