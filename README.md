@@ -258,7 +258,7 @@ The budget limits memory, and not time. These times are from bench/main.stet, on
 | The same, 100,000 high | 0.4 s | 4 s | 5 ms |
 
 400 steps of n -> n * 2^n take 0.04 s, and adding up the towers of height 1 to 400 takes 0.05 s.
-Adding 2^(i*2^100) to a running total, for each i from 1 to 8000, takes a little over a second.
+Adding 2^(i*2^100) to a running total, for each i from 1 to 8000, takes 1.6 s.
 
 These are shapes from test/time_limits.stet. The room includes the operands and the answer.
 
@@ -314,8 +314,8 @@ arithmetic that `read` does are in core/signed.stet and core/reading.stet. core/
 what runs mean, core/contents.stet says what's always true of a pool's stored numbers, and
 core/exact.stet defines the other terms that the claims use.
 
-A program that imports the package proves part of it again, which adds about a minute to its first
-`stet prove`.
+A program that imports the package proves part of it again, which adds one to three minutes to its
+first `stet prove`.
 
 To check the package itself, run `stet prove --thorough` and then `stet test --thorough --scripts`.
 AGENTS.md says where each kind of test goes.
